@@ -4,7 +4,7 @@ import server/http { Anyone }
 import server/verbs { Verbs }
 import ./state { database }
 
-pub fn add_routes(edit router: http.Router<()>) { router.read("GET /build", show_build) }
+pub fn add_routes(edit router: http.Router<Text>) { router.read("GET /build", show_build) }
 
 data Summary is Json { pages: Int }
 

@@ -10,6 +10,8 @@ pub type State {
 pub State is store.Tables
 
 pub State is saved_state.Stored {
+  keeps_members = true
+
   fn rules(_before: State, _after: State, edit _tx: saved_state.Tx) {}
 }
 

@@ -1,0 +1,72 @@
+// Admins log in with a password, and manage the keys that the build job signs in with. Nobody can
+// sign up: members come only from the server's settings, so each one is an admin.
+import json { Json }
+import server/account
+import server/api_keys
+import server/http { Anyone, NoLimit, Request, Response, SignedIn }
+import server/members
+import server/verbs { Verbs }
+import ./state { database }
+
+// Keys belong to the site and not to whoever made them, so that every admin can list and revoke
+// them, and a new password doesn't stop the build job.
+const site_team = "site"
+
+pub fn add_routes(edit router: http.Router<Text>) {
+  router.write("POST /logout", log_out)
+  router.read("GET /keys", list_keys)
+  router.write("DELETE /keys/:id", revoke_key)
+
+  // These hash a password, so they get a longer time limit.
+  router.with(members.slow, group => {
+    group.write("POST /login", log_in)
+    group.write("POST /password", change_password)
+    group.write("POST /keys", create_key)
+  })
+}
+
+// server/members limits guesses itself.
+fn log_in(_: Anyone<NoLimit>, request: Request) -> Response {
+  members.log_in_by_name(request, database)
+}
+
+fn log_out(admin: SignedIn<Text>, request: Request) -> Response {
+  members.log_out(request, admin, database)
+}
+
+data NewPassword is Json { password: account.Password, new_password: account.Password }
+
+fn change_password(admin: SignedIn<Text>, request: Request, form: NewPassword) -> Response {
+  members.new_password(request, admin, form.password, form.new_password, database, (_, member) => {
+    member.to_response()
+  })
+}
+
+data NewKey is Json { label: Text, password: account.Password }
+
+// A key outlasts the session that makes it, so this always asks for the password.
+fn create_key(admin: SignedIn<Text>, request: Request, form: NewKey) -> Response {
+  api_keys.create(
+    request,
+    admin,
+    form.password,
+    form.label,
+    database,
+    password_grace: 0s,
+    (_, _, key) => http.json_of(201, key),
+    rights: :team(site_team),
+  )
+}
+
+data KeyList is Json { keys: List<api_keys.Key> }
+
+fn list_keys(_: SignedIn<Text>) -> KeyList {
+  KeyList { keys: api_keys.list(database.members(), :team(site_team)) }
+}
+
+fn revoke_key(admin: SignedIn<Text>, request: Request, id: Str) -> Response {
+  database.write(request, admin, (_, tx) => {
+    api_keys.revoke(edit tx, :team(site_team), id)
+    http.empty(204)
+  })
+}
