@@ -1,0 +1,94 @@
+// Returns a line for each section: its anchor, its headings and its body.
+fn outline(source: Str) -> List<Text> {
+  read_page(source).sections
+    .map(it => copy "#{it.anchor} [{it.headings.join("|")}] {it.body}".trim())
+}
+
+test "a page is divided at its headings" {
+  source = """
+    <title> Set&nbsp;up
+      guide </title><p>Intro</p>
+    <h2 id="one">First <em>step</em></h2>Do it.
+    <h3 id="two">Next</h3>Done
+    """
+  expect read_page(source).title == "Set up guide"
+  expect outline(source) == ["# [] Intro", "#one [First step] Do it.", "#two [Next] Done"]
+}
+
+test "an empty page has just a top" { expect read_page("") == Page { sections: [Section {}] } }
+
+test "an anchor may be on a heading, inside it or just before it" {
+  source = each(
+    `<h2 id="a">Setup</h2>`,
+    `<h2><a name="a"></a>Setup</h2>`,
+    `<h2><span id="a">Setup</span></h2>`,
+    `<a name="a"></a> <h2>Setup</h2>`,
+    `<div id="outer"><section id="a"> <h2>Setup<a href="#a">¶</a></h2>`,
+    `<section id="outer"><h2 id="a"><span id="inner">Setup</span></h2>`,
+    `<section id="outer"><h2><span id="a">Setup</span></h2>`,
+    `<h2 id="a">Setup`,
+  )
+  expect outline(source) == ["# []", "#a [Setup]"]
+}
+
+test "a heading that can't be linked to stays in the section above it" {
+  heading = each(`<h3>Two</h3>`, `<h3 id="">Two</h3>`, `<h3 id="a">Two</h3>`)
+  expect outline(`<h2 id="a">One</h2><p id="far">before` + heading + "after")
+    == ["# []", "#a [One|Two] before after"]
+}
+
+test "a heading keeps a sign that isn't a permalink" {
+  expect outline(`<h2 id="c"><a href="#c">C#</a></h2>`) == ["# []", "#c [C#]"]
+}
+
+test "blocks part words, and inline markup doesn't" {
+  expect outline("<ul><li>one<li>two</ul>un<b>believ</b><wbr>able<br>end<td>a<td>b &amp; c")
+    == ["# [] one two unbelievable end a b & c"]
+}
+
+test "code, styles, comments and menus are left out" {
+  hidden = each(
+    "<script>if (a < b) hidden()</script>",
+    "<style>p.hidden</style>",
+    "<!-- hidden -->",
+    `<nav><nav>hidden</nav><h2 id="menu">hidden</h2></nav>`,
+    `<div role="navigation"><div>hidden</div>hidden</div>`,
+    "<template><p>hidden</p></template>",
+    "<svg><title>hidden</title><style/></svg>",
+  )
+  page = read_page("<p>one {hidden} two")
+  expect page == Page { sections: [Section { body: "one two" }] }
+}
+
+test "only the main content is read, where a page marks it" {
+  (start, end) = each(("<main>", "</main>"), (`<div role="main">`, "</div>"))
+  expect outline("<header>Site</header>{start}<div>Text</div>here{end}<footer>Legal</footer>")
+    == ["# [] Text here"]
+}
+
+const fragments: List<Text> = [
+  `<h2 id="a">`,
+  `<h3 id="b">`,
+  "<h2>",
+  "</h2>",
+  `<a name="a">`,
+  `<a href="#a">`,
+  "¶",
+  "</a>",
+  "<main>",
+  "</main>",
+  "<nav>",
+  "</nav>",
+  "<title>",
+  "</title>",
+  "<svg>",
+  `<img role="main">`,
+  "word",
+  "<",
+]
+
+test "any markup gives a top, and then sections with different anchors" (picks: List<u8>) {
+  source = picks.map(pick => copy fragments[pick % fragments.size]).join("")
+  anchors = read_page(source).sections.map(it => copy it.anchor)
+  expect anchors[0] == "" and Set.of(anchors).size == anchors.size
+}
