@@ -12,9 +12,11 @@ import server/saved_state
 import ./accounts
 import ./search
 import ./state { database }
+import ./uploads
 
 fn add_routes(edit router: http.Router<Text>) {
   accounts.add_routes(edit router)
+  uploads.add_routes(edit router)
   search.add_routes(edit router)
   router.health("/healthz", () => true)
 }
@@ -32,7 +34,9 @@ fn main() {
 
   // Check the settings first, since opening the data may upgrade it, and that can't be undone.
   http_config.validate(host)
-  with saved_state.Store = database.open() {
+
+  // An upload is one change, so this leaves room for the largest that its quota allows.
+  with saved_state.Store = database.open(saved_state.Options { max_change_bytes: 512 << 20 }) {
     members.add_admin_from_env("ADMIN_NAME", "ADMIN_PASSWORD", database)
 
     // Up to four cores serve requests. They share what's provided above, and each has its own

@@ -5,3 +5,8 @@
 pub data Section { anchor: Text = "", headings: List<Text> = [], body: Text = "" }
 
 pub data Page { title: Text = "", sections: List<Section> = [] }
+
+pub fn Page.text_bytes(self) -> Int {
+  @title.size
+    + @sections.sum(it => it.anchor.size + it.headings.sum(text => text.size) + it.body.size)
+}

@@ -12,7 +12,27 @@ pub State is store.Tables
 pub State is saved_state.Stored {
   keeps_members = true
 
-  fn rules(_before: State, _after: State, edit _tx: saved_state.Tx) {}
+  // This runs after every change, whichever route made it. If a rule is broken, nothing is saved.
+  fn rules(before: State, after: State, edit tx: saved_state.Tx) {
+    // A new table won't compile until it's listed here.
+    State { pages } = after
+
+    // server/api_keys gives a key's holder such an id.
+    is_build_job = tx.user_id.starts_with("key:")
+    same_pages = pages.all_changes(before.pages, (_, was, now) => was == now)
+    tx.guard_rule("only a build job changes pages", is_build_job or same_pages)
+  }
 }
 
 pub const database = saved_state.Database<State>.new()
+
+// Pages that haven't changed aren't written again.
+pub fn State.replace_pages(edit self, pages: Map<Text, Page>) {
+  for path in @pages.all().keys() {
+    if not pages.has(path) { @pages.remove(path) }
+  }
+
+  for path, page in pages {
+    if @pages.get(path) != page { @pages.put(path, page) }
+  }
+}

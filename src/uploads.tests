@@ -1,0 +1,48 @@
+const small_quota = Quota { pages: 3, page_bytes: 10, text_bytes: 25 }
+
+fn file(path: Str, content: [u8]) -> multipart.Part { :file(path, "page.html", "", content) }
+
+// Reads a form that arrives a few bytes at a time, and returns its paths.
+fn paths_in(parts: [multipart.Part]) -> List<Text> {
+  form = multipart.encode(parts)
+  var chunks = form.body.chunks(7)
+  read_pages(form.content_type, small_quota, () => copy try chunks.next(), html_page.read_page)
+    .keys()
+}
+
+fn refusal_of(parts: [multipart.Part]) -> Text {
+  _ = paths_in(parts) catch e { return "{e.status} {e.client_code()} {error.field_of(e)}" }
+  "accepted"
+}
+
+test "an upload may reach every limit of its quota" {
+  parts = [file("/a", "0123456789"), file("/b", "0123456789"), file("/c", "01234")]
+  expect paths_in(parts) == ["/a", "/b", "/c"]
+}
+
+test "an upload may not pass any limit of its quota" {
+  expect refusal_of([file("/a", "0123456789!")]) == "413 page_too_large /a"
+  expect refusal_of([file("/a", "0123456789"), file("/b", "0123456789"), file("/c", "012345")])
+    == "413 site_too_large "
+  expect paths_in([
+    file("/a", ""),
+    file("/b", ""),
+    file("/c", ""),
+    file("/d", ""),
+  ]) fails error.Error { status: 413, .. }
+}
+
+test "a refusal names the page that's at fault" {
+  expect refusal_of([file("/a", "one"), file("/a", "two")]) == "400 repeated_path /a"
+  expect refusal_of([file("/a", "one"), file("/b", [0xff])]) == "400 not_utf8 /b"
+  expect refusal_of([file("/a", "one"), :field("/b", "site/b.html")]) == "400 not_a_file /b"
+  expect refusal_of([file("a.html", "one")]) == "400 bad_path a.html"
+}
+
+expect is_site_path(each("/", "/guide/", "/guide/intro.html", "/café/a b", "/api?version=2"))
+expect is_site_path("/".pad_end(1024, 'a')) and not is_site_path("/".pad_end(1025, 'a'))
+
+test "a path can't lead off the site, or have an anchor" {
+  path = each("", "javascript:alert(1)", "//evil.test", "/\\evil.test", "/\t/evil.test", "/a#b")
+  expect not is_site_path(path)
+}
