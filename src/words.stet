@@ -1,0 +1,62 @@
+// Words, their prefixes and the shard that they belong in. A browser does the same to what's typed,
+// as README.md shows, so a change here is a change to the API.
+import unicode
+
+// A word, a term or a shard's key. Digits and combining marks count as letters.
+pub type Letters = List<Char>
+
+pub const min_term_size = 3
+
+// The prefixes of a word take space by the square of its length, so a longer one is cut.
+pub const max_word_size = 128
+
+// Returns the words of `text` that are long enough to have a term, in order and in lower case.
+pub fn words_in(text: Str) -> List<Letters> {
+  var words = List<Letters>(), word = Letters()
+  for char in "{unicode.nfc(text.replace(soft_hyphen, ""))} ".chars {
+    if is_letter(char) or (is_mark(char) and not word.is_empty()) {
+      if word.size < max_word_size { word.push(fold(char)) }
+    } else {
+      if word.size >= min_term_size { words.push(copy word) }
+      word.clear()
+    }
+  }
+
+  words
+}
+
+const soft_hyphen = "\u{ad}"
+
+fn is_letter(char: Char) -> Bool {
+  unicode.is_letter(char)
+    or unicode.category(char) is :decimal_number | :letter_number | :other_number
+}
+
+fn is_mark(char: Char) -> Bool {
+  unicode.category(char) is :nonspacing_mark | :spacing_mark | :enclosing_mark
+}
+
+// A sigma that ends what's been typed so far may be in the middle of the word that's meant.
+fn fold(char: Char) -> Char {
+  if char == 'ς' { 'σ' } else { unicode.lower_char(char) }
+}
+
+// Returns the terms that find `word`, shortest first.
+pub fn terms_of(word: [Char]) -> List<Letters> {
+  var terms = List<Letters>()
+  for size in min_term_size..word.size + 1 { terms.push(copy word[..size]) }
+  terms
+}
+
+// Returns the key of the shard that holds a term, or all the terms of a word.
+pub fn key_of(term: [Char]) -> [Char] {
+  require term.size >= min_term_size
+
+  term[..min_term_size]
+}
+
+pub fn text_of(letters: [Char]) -> Text {
+  var text = ""
+  for letter in letters { text.push_char(letter) }
+  text
+}
