@@ -1,0 +1,89 @@
+import ./page { Section }
+
+// Returns the (page, section) of each place that `typed` finds, in the one shard that should have
+// it.
+fn search(index: Index, typed: Str) -> List<(Int, Int)> {
+  term = typed.char_list()
+  group = index.groups.get(term.first_items(3)) else return []
+  terms = group.terms()
+  places = terms.get(term) else return []
+  places.map(place => (Int(place.page), Int(place.section)))
+}
+
+test "a title outranks headings, and a heading outranks a body" {
+  index = Index([
+    Page { sections: [Section { body: "install" }, Section { body: "install installer instant" }] },
+    Page { sections: [Section {}, Section { headings: ["Installing", "Instances"] }] },
+    Page { title: "Install", sections: [Section {}, Section { body: "install" }] },
+  ])
+
+  expect search(index, "inst") == [(2, 0), (1, 1), (0, 1), (0, 0), (2, 1)]
+  expect search(index, "installe") == [(0, 1)]
+  expect search(index, each("in", "nst", "installs")).is_empty()
+}
+
+// Few words, which share prefixes and keys, so that generated pages overlap.
+table Word | text: Str {
+  short    | "an"
+  three    | "and"
+  android  | "android"
+  andes    | "andes"
+  ant      | "ant"
+  accented | "añadir"
+}
+
+data ModelSection { headings: List<List<Word>>, body: List<Word> }
+data ModelPage { title: List<Word>, top: ModelSection, rest: List<ModelSection> }
+
+fn ModelPage.sections(self) -> List<ModelSection> { [copy @top] + @rest }
+
+fn written(words: [Word]) -> Text { words.map(word => word.text).join(" ") }
+
+fn ModelPage.to_page(self) -> Page {
+  sections = @sections().map(section => {
+    Section { headings: section.headings.map(it => written(it)), body: written(section.body) }
+  })
+
+  Page { title: written(@title), sections }
+}
+
+// The spec's words, with no index: scan every section for words that begin with what was typed.
+fn scan(pages: [ModelPage], typed: Str) -> List<(Int, Int)> {
+  if typed.char_count() < 3 { return [] }
+  var found = List<(Int, Int, Int, Int, Int)>()
+  for number, page in pages {
+    for position, section in page.sections() {
+      title = if position == 0 { matches(page.title, typed) } else { 0 }
+      headings = section.headings.sum(heading => matches(heading, typed))
+      body = matches(section.body, typed)
+      if title + headings + body > 0 { found.push((-title, -headings, -body, number, position)) }
+    }
+  }
+
+  found.sorted().map(row => (row.3, row.4))
+}
+
+fn matches(words: [Word], typed: Str) -> Int { words.count(word => word.text.starts_with(typed)) }
+
+test "the index finds just what a scan of the pages finds, and has no other terms" (
+  pages: List<ModelPage>,
+) {
+  index = Index(pages.map(page => page.to_page()))
+
+  var expected = Set<Text>()
+  for word in Word.all {
+    var typed = ""
+    for letter in word.text.chars {
+      typed.push_char(letter)
+      expect search(index, typed) == scan(pages, typed)
+      if not scan(pages, typed).is_empty() { expected.add(typed) }
+    }
+  }
+
+  var listed = List<Text>()
+  for _, group in index.groups {
+    listed.append(group.terms().map((term, _) => words.text_of(term)))
+  }
+
+  expect listed.sorted() == expected.keys().sorted()
+}
