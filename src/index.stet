@@ -1,8 +1,8 @@
 // The inverted index: which places each term finds, best first, and which shard each term is in.
-import ./page { Page }
+import ./site { Site }
 import ./words { Letters, key_of, terms_of, words_in }
 
-// A section of a page, by their positions in the pages that were indexed.
+// A section of a page, by their positions in the site that was indexed.
 pub data Place { page: Size, section: Size }
 
 // How often a word or a term occurs in each part of a place.
@@ -22,9 +22,10 @@ pub type WordGroup { pub readonly key: Letters, words: Map<Letters, Occurrences>
 
 pub type Index { pub readonly groups: Map<Letters, WordGroup> = Map() }
 
-pub fn Index.new(pages: [Page]) -> Index {
+pub fn Index.new(site: Site) -> Index {
   var index = Index {}
-  for number, page in pages {
+  for number, entry in site.pages {
+    page = entry.page
     for position, section in page.sections {
       place = Place { page: number, section: position }
       if position == 0 { index.add_text(page.title, place, Counts { title: 1 }) }

@@ -1,4 +1,10 @@
-import ./page { Section }
+import ./page { Page, Section }
+
+fn index_of(pages: [Page]) -> Index {
+  var by_path = Map<Text, Page>()
+  for number, page in pages { by_path["/{number.zero_pad(6)}"] = page }
+  Index(Site(by_path))
+}
 
 // Returns the (page, section) of each place that `typed` finds, in the one shard that should have
 // it.
@@ -11,7 +17,7 @@ fn search(index: Index, typed: Str) -> List<(Int, Int)> {
 }
 
 test "a title outranks headings, and a heading outranks a body" {
-  index = Index([
+  index = index_of([
     Page { sections: [Section { body: "install" }, Section { body: "install installer instant" }] },
     Page { sections: [Section {}, Section { headings: ["Installing", "Instances"] }] },
     Page { title: "Install", sections: [Section {}, Section { body: "install" }] },
@@ -68,7 +74,7 @@ fn matches(words: [Word], typed: Str) -> Int { words.count(word => word.text.sta
 test "the index finds just what a scan of the pages finds, and has no other terms" (
   pages: List<ModelPage>,
 ) {
-  index = Index(pages.map(page => page.to_page()))
+  index = index_of(pages.map(page => page.to_page()))
 
   var expected = Set<Text>()
   for word in Word.all {
