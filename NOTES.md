@@ -9,6 +9,9 @@
   would take gigabytes. A word is taken to be its first 128 letters, both in pages and in what's
   typed, so a longer prefix still finds it.
 - **Are the shards public?** They're taken to be, like the documentation. Anyone can read them.
+- **Do browsers fetch shards from another origin?** They're taken not to, so the service goes behind
+  the documentation site's own host name. Another origin's page can't read a shard. Allowing that
+  takes more than CORS, because the server library won't send such a page a compressed copy.
 
 ## Rules that must always hold
 1. Every term is in exactly one shard, the one that my browser computes from its first letters.

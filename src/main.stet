@@ -38,6 +38,7 @@ fn main() {
   // An upload is one change, so this leaves room for the largest that its quota allows.
   with saved_state.Store = database.open(saved_state.Options { max_change_bytes: 512 << 20 }) {
     members.add_admin_from_env("ADMIN_NAME", "ADMIN_PASSWORD", database)
+    state.restore_build()
 
     // Up to four cores serve requests. They share what's provided above, and each has its own
     // copy of anything that's created inside this call.

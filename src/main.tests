@@ -1,8 +1,12 @@
 // These tests run the real server on a simulated network, disk and clock.
+import gzip
 import json
 import multipart
 import tasks
-import server/scenarios { Reply, TestClient, anonymous, as_user, power_loss, start, wait }
+import zstd
+import server/scenarios { Reply, TestClient, anonymous, as_user, kill, power_loss, start, wait }
+import ./shard { Shard }
+import ./words
 
 with scenarios
 
@@ -37,6 +41,21 @@ fn upload(by: TestClient, pages: [(Str, Str)]) -> Reply {
 }
 
 fn page_count() -> Int { anonymous().get("/build").int_at("pages") }
+
+// Does what a browser does, and returns the links that `typed` finds, best first.
+fn find(typed: Str) -> List<Text> {
+  key = words.text_of(typed.char_list()[..3])
+  links_in(anonymous().get("/shards/{key.percent_encode()}"), typed)
+}
+
+fn links_in(reply: Reply, typed: Str) -> List<Text> {
+  listing = json.decode<Shard>(reply.body)
+  found = listing.terms.get(typed) else return []
+  found.map(number => {
+    place = listing.places[number]
+    "{listing.pages[place.page].path}#{place.anchor}"
+  })
+}
 
 test "a new server has no pages" {
   with_server(() => { expect page_count() == 0 })
@@ -95,7 +114,7 @@ test "an upload replaces the site, and survives a power failure" {
     expect upload(job, [("/b", "two"), ("/d", "four")]).int_at("pages") == 2
     power_loss()
     start([])
-    expect page_count() == 2
+    expect page_count() == 2 and find("fou") == ["/d#"] and find("one").is_empty()
     expect upload(job, []).status() == 200 and page_count() == 0
   })
 }
@@ -146,5 +165,81 @@ test "a key that's revoked during its upload changes nothing" {
 
     expect uploaded.status() == 401 and uploaded.text_at("error") == "key_ended"
     expect page_count() == 0
+  })
+}
+
+test "a browser finds pages and anchors in the shard for what's typed" {
+  with_server(() => {
+    reply = upload(build_job(), [
+      ("/faq", `<h2 id="slow">Slow?</h2>Reinstall, or install a résumé`),
+      ("/setup", `<title>Installing</title><h2 id="linux">Install on Linux</h2>`),
+    ])
+
+    expect reply.int_at("shards") == 5 and reply.body == anonymous().get("/build").body
+    expect find("inst") == ["/setup#", "/setup#linux", "/faq#slow"]
+    expect find("installi") == ["/setup#"]
+    expect find("résu") == ["/faq#slow"]
+    expect find("zebra").is_empty()
+    for key in ["in", "inst", "INS", "i%20n"] {
+      expect anonymous().get("/shards/{key}").status() == 404
+    }
+  })
+}
+
+test "a removed page is in no shard, and nor is the old text of a changed one" {
+  with_server(() => {
+    job = build_job()
+    _ = upload(job, [("/kept", "common former"), ("/gone", "common secret")])
+    _ = upload(job, [("/kept", "common latter")])
+    for _ in 0..2 {
+      expect find("common") == ["/kept#"] and find("latter") == ["/kept#"]
+      expect find("former").is_empty()
+      for key in ["com", "for", "sec", "lat"] {
+        expect not anonymous().get("/shards/{key}").contains("gone")
+      }
+
+      kill()
+      start([])
+    }
+  })
+}
+
+test "a browser's copy of a shard is current until the pages change" {
+  with_server(() => {
+    job = build_job()
+    _ = upload(job, [("/a", "one")])
+    path = each("/shards/one", "/shards/two")
+    first = anonymous().get(path)
+    expect first.header("cache-control") == "public, no-cache"
+
+    browser = anonymous().with_header("if-none-match", first.header("etag"))
+    _ = upload(job, [("/a", "one")])
+    kill()
+    start([])
+    expect browser.get(path).status() == 304
+    _ = upload(job, [("/b", "one two")])
+    expect browser.get(path).status() == 200
+  })
+}
+
+test "a browser gets the smallest copy that it accepts" {
+  with_server(() => {
+    html = List.filled_by(300, n => "<h2 id=s{n}>Section {n}</h2>").join("")
+    _ = upload(build_job(), [("/a", html)])
+    plain = anonymous().get("/shards/sec")
+    expect not plain.contains("content-encoding")
+
+    browser =
+      anonymous().with_header("sec-fetch-site", "same-origin").with_header("sec-fetch-mode", "cors")
+    gzipped = browser.with_header("accept-encoding", "gzip").get("/shards/sec")
+    expect gzipped.header("content-encoding") == "gzip"
+    expect gzip.decompress(gzipped.bytes(), 1 << 20) == plain.bytes()
+
+    with_zstd = browser.with_header("accept-encoding", "zstd").get("/shards/sec")
+    expect with_zstd.header("content-encoding") == "zstd"
+    expect zstd.decompress(with_zstd.bytes(), 1 << 20) == plain.bytes()
+
+    best = browser.with_header("accept-encoding", "gzip, deflate, br, zstd").get("/shards/sec")
+    expect best.bytes().size == min(gzipped.bytes().size, with_zstd.bytes().size)
   })
 }

@@ -53,11 +53,9 @@ pub fn Shard.new(site: Site, group: WordGroup) -> Shard {
 fn label(text: Str) -> Text { copy text.first_bytes(max_label_bytes) }
 
 // Numbers items from 0, in the order that they're first seen.
-type Numbering<T: Key + Copy> { numbers: Map<T, Size> = Map() }
+type Numbering<T: Key + Plain> { numbers: Map<T, Size> = Map() }
 
 fn Numbering.number_of(edit self, item: T) -> Size {
-  from item
-
   if @numbers.get(item) is some(number) { return number }
   next = @numbers.size
   @numbers[item] = next

@@ -1,11 +1,20 @@
 // The stored data. Each change is synced to a log on disk before its response is sent.
+import server/rules
 import server/saved_state
 import server/store
+import ./build { Build }
 import ./page { Page }
+import ./site { Site }
 
+// The tables are private, so that they only change together, in `publish`.
 pub type State {
-  pub pages: store.Table<Text, Page> = store.Table(),  // by path
+  pages: store.Table<Text, Page> = store.Table(),  // by path
+
+  // Its one row is the build that readers get. That's made again from `pages` at each start.
+  builds: store.Table<Text, Frozen<Build>, store.Unsaved> = store.Table(),
 }
+
+const live = "live"
 
 pub State is store.Tables
 
@@ -15,7 +24,7 @@ pub State is saved_state.Stored {
   // This runs after every change, whichever route made it. If a rule is broken, nothing is saved.
   fn rules(before: State, after: State, edit tx: saved_state.Tx) {
     // A new table won't compile until it's listed here.
-    State { pages } = after
+    State { pages, builds: _ } = after
 
     // server/api_keys gives a key's holder such an id.
     is_build_job = tx.user_id.starts_with("key:")
@@ -26,13 +35,27 @@ pub State is saved_state.Stored {
 
 pub const database = saved_state.Database<State>.new()
 
-// Pages that haven't changed aren't written again.
-pub fn State.replace_pages(edit self, pages: Map<Text, Page>) {
+pub fn State.live_build(self) -> Frozen<Build> {
+  @builds.get(live) else panic("the server restores its build before it serves")
+}
+
+// Makes `next` the build that readers get, and saves its pages in place of the last one's. Pages
+// that haven't changed aren't written again.
+pub fn State.publish(edit self, next: Frozen<Build>) {
+  kept_paths = Set.of(next.site.pages.map(it => copy it.path))
   for path in @pages.all().keys() {
-    if not pages.has(path) { @pages.remove(path) }
+    if not kept_paths.has(path) { @pages.remove(path) }
   }
 
-  for path, page in pages {
-    if @pages.get(path) != page { @pages.put(path, page) }
+  for entry in next.site.pages {
+    if @pages.get(entry.path) != entry.page { @pages.put(entry.path, entry.page) }
   }
+
+  @builds.put(live, next)
+}
+
+// Builds the shards of the saved pages. Call it once the store is open, and before serving.
+pub fn restore_build() {
+  restored = Frozen.of(Build(Site(database.state().pages.all().to_map())))
+  database.change(rules.no_caller(), (state, _) => state.builds.put(live, restored))
 }

@@ -1,11 +1,13 @@
 // The build job's upload: a form with a file for each page of the site.
 import error
-import json
 import multipart
 import server/http { Request, SignedIn }
 import server/verbs { Verbs }
+import ./build { Build }
 import ./html_page
 import ./page { Page }
+import ./search { Summary }
+import ./site { Site }
 import ./state { database }
 
 // The most that one upload may hold. `text_bytes` counts what's kept of all its pages.
@@ -35,8 +37,10 @@ fn upload(job: SignedIn<Text>, edit out: http.Stream, request: Request) {
     source => request.compute(() => html_page.read_page(source)),
   )
 
-  database.change(job, (state, _) => state.replace_pages(pages))
-  out.send(http.json(200, json.object().put("pages", pages.size).finish()))
+  // Readers get the last build until the change, and this one from then on.
+  next = request.compute(() => Frozen.of(Build(Site(pages))))
+  database.change(job, (state, _) => state.publish(next))
+  out.send(http.json_of(200, Summary(next)))
 }
 
 // Returns the form's pages by their paths, which are the names of its fields. Each is reduced to

@@ -55,6 +55,13 @@ pub fn key_of(term: [Char]) -> [Char] {
   term[..min_term_size]
 }
 
+// Returns whether some word could begin with these letters, and so whether they name a shard.
+pub fn is_key(letters: [Char]) -> Bool {
+  letters.size == min_term_size
+    and is_letter(letters[0])
+    and letters.all(char => (is_letter(char) or is_mark(char)) and fold(char) == char)
+}
+
 pub fn text_of(letters: [Char]) -> Text {
   var text = ""
   for letter in letters { text.push_char(letter) }

@@ -1,0 +1,45 @@
+// Every shard of one upload, compressed and ready to send.
+import codec
+import json
+import parallel
+import sha256
+import zstd
+import server/compression { Precompressed }
+import server/http { Request, Response }
+import ./index { Index }
+import ./shard { Shard }
+import ./site { Site }
+import ./words { Letters, text_of }
+
+// A Build is made whole from one Site and never edited, so it can't hold a shard of another.
+pub type Build { pub readonly site: Site, shards: Map<Letters, Precompressed> }
+
+pub fn Build.new(take site: Site) -> Build {
+  groups = Index(site).groups.values()
+  shards = parallel.map(groups, group => (copy group.key, compressed(Shard(site, group))))
+  Build { site, shards: Map.of_pairs(shards) }
+}
+
+pub fn Build.shard_count(self) -> Size { @shards.size }
+
+// A key that no word begins with has an empty shard, so that a browser needs no special case.
+pub fn Build.response_for(self, key: [Char], request: Request) -> Response {
+  if @shards.get(key) is some(kept) { return kept.response_for(request) }
+  var empty = response_of(Shard { build: @site.id, key: text_of(key) })
+  empty.apply_conditions(request)
+  empty
+}
+
+fn compressed(listing: Shard) -> Precompressed {
+  var kept = Precompressed(response_of(listing))
+  kept.add_coding(:zstd, zstd.compress)
+  kept
+}
+
+// A browser may keep a shard, but has to ask whether it's current, or it could show a removed page.
+// The tag is weak because the compressed copies share it.
+fn response_of(listing: Shard) -> Response {
+  body = json.encode(listing)
+  version = http.Version { tag: codec.hex(sha256.sha256(body)[..12]), weak: true }
+  http.json(200, body).header("cache-control", "public, no-cache").header("etag", version.etag())
+}
