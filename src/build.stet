@@ -15,8 +15,8 @@ import ./words { Letters, text_of }
 pub type Build { pub readonly site: Site, shards: Map<Letters, Precompressed> }
 
 pub fn Build.new(take site: Site) -> Build {
-  groups = Index(site).groups.values()
-  shards = parallel.map(groups, group => (copy group.key, compressed(Shard(site, group))))
+  groups = Index(site).groups
+  shards = parallel.map(groups.keys(), key => (copy key, compressed(Shard(site, groups[key]))))
   Build { site, shards: Map.of_pairs(shards) }
 }
 
