@@ -1,6 +1,6 @@
 // Every shard of one upload, compressed and ready to send.
 import codec
-import json
+import json { Json }
 import parallel
 import sha256
 import zstd
@@ -12,20 +12,24 @@ import ./site { Site }
 import ./words { Letters, text_of }
 
 // A Build is made whole from one Site and never edited, so it can't hold a shard of another.
-pub type Build { pub readonly site: Site, shards: Map<Letters, Precompressed> }
+pub type Build { pub readonly id: Text, page_count: Size, shards: Map<Letters, Precompressed> }
 
-pub fn Build.new(take site: Site) -> Build {
+pub fn Build.new(site: Site) -> Build {
   groups = Index(site).groups
   shards = parallel.map(groups.keys(), key => (copy key, compressed(Shard(site, groups[key]))))
-  Build { site, shards: Map.of_pairs(shards) }
+  Build { id: site.id, page_count: site.pages.size, shards: Map.of_pairs(shards) }
 }
 
-pub fn Build.shard_count(self) -> Size { @shards.size }
+pub data Summary is Json { build: Text, pages: Size, shards: Size }
+
+pub fn Build.summary(self) -> Summary {
+  Summary { build: @id, pages: @page_count, shards: @shards.size }
+}
 
 // A key that no word begins with has an empty shard, so that a browser needs no special case.
 pub fn Build.response_for(self, key: [Char], request: Request) -> Response {
   if @shards.get(key) is some(kept) { return kept.response_for(request) }
-  var empty = response_of(Shard { build: @site.id, key: text_of(key) })
+  var empty = response_of(Shard { build: @id, key: text_of(key) })
   empty.apply_conditions(request)
   empty
 }

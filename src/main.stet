@@ -10,6 +10,7 @@ import server/http
 import server/members
 import server/saved_state
 import ./accounts
+import ./live { Live, LiveBuild }
 import ./search
 import ./state { database }
 import ./uploads
@@ -38,20 +39,21 @@ fn main() {
   // An upload is one change, so this leaves room for the largest that its quota allows.
   with saved_state.Store = database.open(saved_state.Options { max_change_bytes: 512 << 20 }) {
     members.add_admin_from_env("ADMIN_NAME", "ADMIN_PASSWORD", database)
-    state.restore_build()
 
-    // Up to four cores serve requests. They share what's provided above, and each has its own
-    // copy of anything that's created inside this call.
-    cores.each(config.core_count(port), _ => {
-      http.serve(
-        host,
-        port,
-        http_config,
-        sign_in,
-        http.coded_errors,
-        add_routes,
-        store: database.upkeep(),
-      )
-    })
+    with Live = LiveBuild.restore() {
+      // Up to four cores serve requests. They share what's provided above, and each has its own
+      // copy of anything that's created inside this call.
+      cores.each(config.core_count(port), _ => {
+        http.serve(
+          host,
+          port,
+          http_config,
+          sign_in,
+          http.coded_errors,
+          add_routes,
+          store: database.upkeep(),
+        )
+      })
+    }
   }
 }

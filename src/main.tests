@@ -4,7 +4,9 @@ import json
 import multipart
 import tasks
 import zstd
-import server/scenarios { Reply, TestClient, anonymous, as_user, kill, power_loss, start, wait }
+import server/scenarios {
+  Reply, TestClient, anonymous, as_user, kill, power_loss, set_disk_fault, start, wait,
+}
 import ./shard { Shard }
 import ./words
 
@@ -241,5 +243,97 @@ test "a browser gets the smallest copy that it accepts" {
 
     best = browser.with_header("accept-encoding", "gzip, deflate, br, zstd").get("/shards/sec")
     expect best.bytes().size == min(gzipped.bytes().size, with_zstd.bytes().size)
+  })
+}
+
+// Each edition has a page that the others lack, so a shard that mixed two would match neither.
+fn upload_edition(job: TestClient, name: Str) -> Reply {
+  upload(job, [("/both", "<h2 id={name}>Guide</h2> setup"), ("/{name}", "guide setup")])
+}
+
+// Returns the edition that a shard is wholly from, and the build that it names.
+fn fetch_edition(term: Str) -> (Text, Text) {
+  reply = anonymous().get("/shards/{term[..3]}")
+  links = links_in(reply, term)
+  name = links[0].trim_prefix("/both#")
+  expect links == ["/both#{name}", "/{name}#"] and reply.int_at("pages.size") == 2
+  (copy name, reply.text_at("build"))
+}
+
+test "while two uploads race, each shard that readers get is wholly from one build" {
+  with_server(() => {
+    job = build_job()
+    first = upload_edition(job, "one")
+    (uploads, seen) = simulate(
+      only: [],
+      () => tasks.all(
+        () => tasks.map_index(2, i => upload_edition(job, ["two", "three"][i])),
+        () => tasks.map_index(2, i => List.filled_by(4, _ => fetch_edition(["guide", "setup"][i]))),
+      ),
+    )
+
+    editions: List<(Text, Text)> = [
+      ("one", first.text_at("build")),
+      ("two", uploads[0].text_at("build")),
+      ("three", uploads[1].text_at("build")),
+    ]
+
+    for shards in seen { expect shards.all(edition => editions.has(edition)) }
+
+    // One of the two wins, and it's the one that was saved.
+    winner = fetch_edition("guide")
+    expect editions[1..].has(winner) and fetch_edition("setup") == winner
+    power_loss()
+    start([])
+    expect fetch_edition("guide") == winner
+  })
+}
+
+// This runs many times, each with a different fault inside `simulate`: a crash, a power loss, a
+// full disk or a failed sync, at each write and sync in turn.
+test "whatever fails, an upload takes effect whole or not at all, and can be sent again" {
+  with_server(() => {
+    job = build_job()
+    _ = upload_edition(job, "one")
+    reply = simulate(() => upload_edition(job, "two"))
+
+    served = fetch_edition("guide")
+    expect fetch_edition("setup") == served
+    if reply.end is :status(200) { expect served == ("two", reply.text_at("build")) }
+
+    expect upload_edition(job, "two").status() == 200
+    power_loss()
+    start([])
+    expect fetch_edition("guide").0 == "two"
+  })
+}
+
+test "on a full disk, an upload is refused and the last build is served, even after a restart" {
+  with_server(() => {
+    job = build_job()
+    _ = upload_edition(job, "one")
+    set_disk_fault(:full)
+    expect upload_edition(job, "two").status() == 507
+    expect fetch_edition("guide").0 == "one"
+    kill()
+    start([])
+    expect fetch_edition("guide").0 == "one"
+    set_disk_fault(:ok)
+  })
+}
+
+test "a job that hangs up while its upload is saved leaves what's served and what's saved alike" {
+  with_server(() => {
+    job = build_job()
+    _ = upload_edition(job, "one")
+    set_disk_fault(:slow(2s))
+    expect upload_edition(job.with_timeout(1s), "two").end is not :status(_)
+    wait(1m)
+    set_disk_fault(:ok)
+
+    served = fetch_edition("guide")
+    kill()
+    start([])
+    expect fetch_edition("guide") == served
   })
 }

@@ -1,20 +1,12 @@
 // The stored data. Each change is synced to a log on disk before its response is sent.
-import server/rules
 import server/saved_state
 import server/store
-import ./build { Build }
 import ./page { Page }
 import ./site { Site }
 
-// The tables are private, so that they only change together, in `publish`.
 pub type State {
   pages: store.Table<Text, Page> = store.Table(),  // by path
-
-  // Its one row is the build that readers get. That's made again from `pages` at each start.
-  builds: store.Table<Text, Frozen<Build>, store.Unsaved> = store.Table(),
 }
-
-const live = "live"
 
 pub State is store.Tables
 
@@ -24,7 +16,7 @@ pub State is saved_state.Stored {
   // This runs after every change, whichever route made it. If a rule is broken, nothing is saved.
   fn rules(before: State, after: State, edit tx: saved_state.Tx) {
     // A new table won't compile until it's listed here.
-    State { pages, builds: _ } = after
+    State { pages } = after
 
     // server/api_keys gives a key's holder such an id.
     is_build_job = tx.user_id.starts_with("key:")
@@ -35,27 +27,16 @@ pub State is saved_state.Stored {
 
 pub const database = saved_state.Database<State>.new()
 
-pub fn State.live_build(self) -> Frozen<Build> {
-  @builds.get(live) else panic("the server restores its build before it serves")
-}
+pub fn State.site(self) -> Site { Site(@pages.all().to_map()) }
 
-// Makes `next` the build that readers get, and saves its pages in place of the last one's. Pages
-// that haven't changed aren't written again.
-pub fn State.publish(edit self, next: Frozen<Build>) {
-  kept_paths = Set.of(next.site.pages.map(it => copy it.path))
+// Pages that haven't changed aren't written again.
+pub fn State.replace_site(edit self, next: Site) {
+  kept_paths = Set.of(next.pages.map(it => copy it.path))
   for path in @pages.all().keys() {
     if not kept_paths.has(path) { @pages.remove(path) }
   }
 
-  for entry in next.site.pages {
+  for entry in next.pages {
     if @pages.get(entry.path) != entry.page { @pages.put(entry.path, entry.page) }
   }
-
-  @builds.put(live, next)
-}
-
-// Builds the shards of the saved pages. Call it once the store is open, and before serving.
-pub fn restore_build() {
-  restored = Frozen.of(Build(Site(database.state().pages.all().to_map())))
-  database.change(rules.no_caller(), (state, _) => state.builds.put(live, restored))
 }

@@ -10,7 +10,7 @@ fn is_allowed(user_id: Str, before: State, after: State) -> Bool {
 test "only a build job changes pages" {
   before = State {}
   var after = copy before
-  after.publish(Frozen.of(Build(Site(Map.of_pairs([("/a", Page {})])))))
+  after.replace_site(Site(Map.of_pairs([("/a", Page {})])))
   expect is_allowed("key:1", before, after)
   expect not is_allowed(each("", "ann"), before, after)
 }

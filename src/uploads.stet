@@ -1,24 +1,18 @@
 // The build job's upload: a form with a file for each page of the site.
-import cores
 import error
 import multipart
-import tasks
 import server/http { Request, SignedIn }
-import server/slots
 import server/verbs { Verbs }
-import ./build { Build }
 import ./html_page
+import ./live
 import ./page { Page }
-import ./search { Summary }
 import ./site { Site }
-import ./state { database }
 
 // The most that one upload may take.
 data Quota {
   pages: Size = 100_000,
   page_bytes: Size = 16 << 20,  // of one page's HTML
   text_bytes: Size = 64 << 20,  // of what's kept of all the pages
-  build_bytes: Size = 3 << 30,  // of memory, while the shards are built
 }
 
 const max_upload_bytes = 2 << 30
@@ -46,32 +40,7 @@ fn upload(job: SignedIn<Text>, edit out: http.Stream, request: Request) {
   )
 
   uploaded = request.compute(() => Frozen.of(Site(pages)))
-
-  // A build takes a lot of memory, so uploads take turns, in the order that they finished arriving.
-  summary = slots.run_when_free("build", () => 1, forever, () => {
-    current = database.state().live_build()
-    next = if current.site.id == uploaded.id { current } else { build_within(uploaded, Quota {}) }
-
-    // Readers get the last build until this change, and the next from then on.
-    database.change(job, (state, _) => state.publish(next))
-    Summary(next)
-  })
-
-  out.send(http.json_of(200, summary else fail error.unavailable("the upload was canceled")))
-}
-
-// Text that's unlike any language can have an index a hundred times its size, so the quota on text
-// isn't enough.
-fn build_within(uploaded: Site, quota: Quota) -> Frozen<Build> {
-  built = tasks.isolated(tasks.Limits { memory: quota.build_bytes }, () => {
-    cores.compute(() => Frozen.of(Build(uploaded)))
-  }) catch stop {
-    if stop.reason is not :memory { fail error.other("the build was stopped: {stop}") }
-    if stop.out_of_shared_memory { fail error.new(507, "the server is short of memory") }
-    fail error.new(413, "the index takes too much memory", code: "index_too_large")
-  }
-
-  built else fail error.unavailable("the build was canceled")
+  out.send(http.json_of(200, live.publish(job, uploaded).summary()))
 }
 
 // Returns the form's pages by their paths, which are the names of its fields. Each is reduced to

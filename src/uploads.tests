@@ -1,5 +1,3 @@
-import sim
-
 const small_quota = Quota { pages: 3, page_bytes: 10, text_bytes: 25 }
 
 fn file(path: Str, content: [u8]) -> multipart.Part { :file(path, "page.html", "", content) }
@@ -47,16 +45,4 @@ expect is_site_path("/".pad_end(1024, 'a')) and not is_site_path("/".pad_end(102
 test "a path can't lead off the site, or have an anchor" {
   path = each("", "javascript:alert(1)", "//evil.test", "/\\evil.test", "/\t/evil.test", "/a#b")
   expect not is_site_path(path)
-}
-
-test "a build may not take more memory than its quota" {
-  sim.allow_panics(1)
-  body = List.filled_by(2000, n => "{n}".pad_end(128, 'x')).join(" ")
-  uploaded = Site(Map.of_pairs([("/a", Page { sections: [page.Section { body }] })]))
-  expect build_within(uploaded, Quota { build_bytes: 4 << 20 }) fails error.Error {
-    status: 413,
-    ..,
-  }
-
-  expect build_within(uploaded, Quota {}).shard_count() == 1000
 }

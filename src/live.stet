@@ -1,0 +1,61 @@
+// The build that readers get. It's only in memory, and is made again from the saved pages at each
+// start. It's kept outside the store, which refuses every change when it opens on a full disk.
+import cores
+import error
+import tasks
+import server/http { SignedIn }
+import server/slots
+import ./build { Build }
+import ./site { Site }
+import ./state { database }
+
+pub locked type LiveBuild { build: Frozen<Build> }
+
+pub locked port Live = LiveBuild { current, switch_to }
+
+pub fn LiveBuild.restore() -> LiveBuild {
+  LiveBuild { build: Frozen.of(Build(database.state().site())) }
+}
+
+pub fn LiveBuild.current(self) -> Frozen<Build> { @build }
+
+// Returns the last build, so that it isn't freed while readers wait for the lock.
+pub fn LiveBuild.switch_to(edit self, take next: Frozen<Build>) -> Frozen<Build> {
+  replace(edit @build, next)
+}
+
+// The most memory that building one site's shards may take. Text that's unlike any language can
+// have an index a hundred times its size, so a quota on text isn't enough.
+const max_build_bytes = 3 << 30
+
+// Builds `uploaded`, saves it, and then has readers get it. Returns its build.
+pub fn publish(job: SignedIn<Text>, uploaded: Site) -> Frozen<Build> {
+  // Uploads take turns. Otherwise one could be saved last while another is served, and each would
+  // need its own memory.
+  published = slots.run_when_free("publish", () => 1, forever, () => {
+    last = Live.current()
+    next = if last.id == uploaded.id { last } else { build_within(uploaded, max_build_bytes) }
+
+    // A job that hangs up now mustn't leave its pages saved but not served.
+    tasks.uncanceled(5m, () => {
+      database.change(job, (state, _) => state.replace_site(uploaded))
+      _ = Live.switch_to(next)
+    })
+
+    next
+  })
+
+  published else fail error.unavailable("the upload was canceled")
+}
+
+fn build_within(uploaded: Site, max_bytes: Size) -> Frozen<Build> {
+  built = tasks.isolated(tasks.Limits { memory: max_bytes }, () => {
+    cores.compute(() => Frozen.of(Build(uploaded)))
+  }) catch stop {
+    if stop.reason is not :memory { fail error.other("the build was stopped: {stop}") }
+    if stop.out_of_shared_memory { fail error.new(507, "the server is short of memory") }
+    fail error.new(413, "the index takes too much memory", code: "index_too_large")
+  }
+
+  built else fail error.unavailable("the build was canceled")
+}
