@@ -1,6 +1,6 @@
 // The inverted index: which places each term finds, best first, and which shard each term is in.
 import ./site { Site }
-import ./words { Letters, key_of, terms_of, words_in }
+import ./words { Letters, is_term_of, key_of, terms_of, words_in }
 
 // A section of a page, by their positions in the site that was indexed.
 pub data Place { page: Size, section: Size }
@@ -16,11 +16,20 @@ fn Counts.add(edit self, more: Counts) {
 
 type Occurrences = Map<Place, Counts>
 
+// Where each word, or each term, occurs.
+type Table = Map<Letters, Occurrences>
+
+spec fn lists(table: Table, letters: Letters, place: Place) -> Bool {
+  table.get(letters) is some(occurrences) and occurrences.has(place)
+}
+
 // The words that begin with one key. Their prefixes take several times the memory, so those are
 // only worked out for one shard at a time.
-pub type WordGroup { pub readonly key: Letters, words: Map<Letters, Occurrences> = Map() }
+pub type WordGroup { pub readonly key: Letters, words: Table = Map() }
+  claim every word, _ in @words { word.size >= 3 and word[..3] == @key }
 
 pub type Index { pub readonly groups: Map<Letters, WordGroup> = Map() }
+  claim every key, group in @groups { group.key == key }
 
 pub fn Index.new(site: Site) -> Index {
   var index = Index {}
@@ -47,22 +56,78 @@ fn Index.add_text(edit self, text: Str, place: Place, each_word: Counts) {
 
 // Returns the terms of this group's shard, each with the places that it finds, best first.
 pub fn WordGroup.terms(self) -> Map<Letters, List<Place>> {
-  var found = Map<Letters, Occurrences>()
+  // Every term is in the shard that its first three letters name.
+  claim every term, _ in result { term.size >= 3 and term[..3] == @key }
+
+  // A term finds a place exactly when it's a prefix, of three letters or more, of a word there.
+  claim every term: Letters, place: Place {
+    (result.get(term) is some(places) and places.has(place))
+      == any word, occurrences in @words { is_term_of(term, word) and occurrences.has(place) }
+  }
+
+  var found = Table()
   for word, occurrences in @words {
-    for term in terms_of(word) {
-      edit totals = found.get_or_insert(term, Map())
-      for place, counts in occurrences { totals.get_or_insert(place, Counts {}).add(counts) }
+    invariant every term, _ in found { term.size >= 3 and term[..3] == @key }
+    invariant every term: Letters, place: Place {
+      lists(found, term, place) == any done, its in @words {
+        not _rest.has(done) and is_term_of(term, done) and its.has(place)
+      }
     }
+
+    add_terms(edit found, word, occurrences)
   }
 
   var terms = Map<Letters, List<Place>>()
-  for term, occurrences in found { terms[term] = ranked(occurrences) }
+  for term, occurrences in found {
+    invariant every done: Letters { terms.has(done) == (found.has(done) and not _rest.has(done)) }
+    invariant every done, places in terms {
+      every place: Place { places.has(place) == lists(found, done, place) }
+    }
+
+    terms[term] = ranked(occurrences)
+  }
+
   terms
+}
+
+fn add_terms(edit found: Table, word: [Char], occurrences: Occurrences) {
+  claim every term: Letters {
+    found.has(term) == ((old found).has(term) or is_term_of(term, word))
+  }
+
+  claim every term: Letters, place: Place {
+    lists(found, term, place)
+      == (lists(old found, term, place) or (is_term_of(term, word) and occurrences.has(place)))
+  }
+
+  terms = terms_of(word)
+  for at, term in terms {
+    invariant every done: Letters {
+      found.has(done) == ((old found).has(done) or terms[..at].has(done))
+    }
+
+    invariant every done: Letters, place: Place {
+      lists(found, done, place)
+        == (lists(old found, done, place) or (terms[..at].has(done) and occurrences.has(place)))
+    }
+
+    add_all(edit found.get_or_insert(term, Map()), occurrences)
+  }
+}
+
+fn add_all(edit totals: Occurrences, more: Occurrences) {
+  claim every place: Place {
+    totals.has(place) == ((old totals).has(place) or more.has(place))
+  }
+
+  for place, counts in more { totals.get_or_insert(place, Counts {}).add(counts) }
 }
 
 // A match in the title beats any number in headings, and one in a heading beats any number in the
 // body. Ties are in the order of the pages.
 fn ranked(occurrences: Occurrences) -> List<Place> {
+  claim every place: Place { result.has(place) == occurrences.has(place) }
+
   var entries = occurrences.entry_list()
   entries.sort_by(it => {
     (-it.value.title, -it.value.headings, -it.value.body, it.key.page, it.key.section)

@@ -12,6 +12,8 @@ pub const max_word_size = 128
 
 // Returns the words of `text` that are long enough to have a term, in order and in lower case.
 pub fn words_in(text: Str) -> List<Letters> {
+  claim every word in result { 3 <= word.size <= 128 }
+
   var words = List<Letters>(), word = Letters()
   for char in "{unicode.nfc(text.replace(soft_hyphen, ""))} ".chars {
     if is_letter(char) or (is_mark(char) and not word.is_empty()) {
@@ -41,8 +43,15 @@ fn fold(char: Char) -> Char {
   if char == 'ς' { 'σ' } else { unicode.lower_char(char) }
 }
 
+// The spec's rule: a term is a prefix of its word, and has at least three letters.
+pub spec fn is_term_of(term: [Char], word: [Char]) -> Bool {
+  3 <= term.size <= word.size and word[..term.size] == term
+}
+
 // Returns the terms that find `word`, shortest first.
 pub fn terms_of(word: [Char]) -> List<Letters> {
+  claim every term: Letters { result.has(term) == is_term_of(term, word) }
+
   var terms = List<Letters>()
   for size in min_term_size..word.size + 1 { terms.push(copy word[..size]) }
   terms
