@@ -15,6 +15,8 @@ import ./words { Letters, text_of }
 pub type Build { pub readonly id: Text, page_count: Size, shards: Map<Letters, Precompressed> }
 
 pub fn Build.new(site: Site) -> Build {
+  claim result.id == site.id
+
   groups = Index(site).groups
   shards = parallel.map(groups.keys(), key => (copy key, compressed(Shard(site, groups[key]))))
   Build { id: site.id, page_count: site.pages.size, shards: Map.of_pairs(shards) }

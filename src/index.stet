@@ -1,4 +1,5 @@
 // The inverted index: which places each term finds, best first, and which shard each term is in.
+import ./page { Page }
 import ./site { Site }
 import ./words { Letters, is_term_of, key_of, terms_of, words_in }
 
@@ -31,26 +32,96 @@ pub type WordGroup { pub readonly key: Letters, words: Table = Map() }
 pub type Index { pub readonly groups: Map<Letters, WordGroup> = Map() }
   claim every key, group in @groups { group.key == key }
 
+pub spec fn Index.has_word(self, word: Letters, place: Place) -> Bool {
+  word.size >= 3 and @groups.get(word[..3]) is some(group) and lists(group.words, word, place)
+}
+
+// A page's title counts as part of its first section.
+spec fn is_written(page: Page, position: Int, word: Letters) -> Bool {
+  page.sections.get(position) is some(section)
+    and ((position == 0 and words_in(page.title).has(word))
+      or (any heading in section.headings { words_in(heading).has(word) })
+      or words_in(section.body).has(word))
+}
+
 pub fn Index.new(site: Site) -> Index {
+  // The index has every word of the site at its place, and nothing else.
+  claim every word: Letters, place: Place {
+    result.has_word(word, place)
+      == (place.page < site.pages.size
+        and is_written(site.pages[place.page].page, place.section, word))
+  }
+
   var index = Index {}
   for number, entry in site.pages {
-    page = entry.page
-    for position, section in page.sections {
-      place = Place { page: number, section: position }
-      if position == 0 { index.add_text(page.title, place, Counts { title: 1 }) }
-      for heading in section.headings { index.add_text(heading, place, Counts { headings: 1 }) }
-      index.add_text(section.body, place, Counts { body: 1 })
+    invariant every word: Letters, place: Place {
+      index.has_word(word, place)
+        == (place.page < number and is_written(site.pages[place.page].page, place.section, word))
     }
+
+    index.add_page(entry.page, number)
   }
 
   index
 }
 
-fn Index.add_text(edit self, text: Str, place: Place, each_word: Counts) {
-  for word in words_in(text) {
-    key = key_of(word)
+fn Index.add_page(edit self, page: Page, number: Size) {
+  claim every word: Letters, place: Place {
+    @has_word(word, place)
+      == ((old self).has_word(word, place)
+        or (place.page == number and is_written(page, place.section, word)))
+  }
+
+  for position in 0..page.sections.size {
+    invariant every word: Letters, place: Place {
+      @has_word(word, place)
+        == ((old self).has_word(word, place)
+          or (place.page == number
+            and place.section < position
+            and is_written(page, place.section, word)))
+    }
+
+    @add_section(page, Place { page: number, section: position })
+  }
+}
+
+fn Index.add_section(edit self, page: Page, at: Place) {
+  claim every word: Letters, place: Place {
+    @has_word(word, place)
+      == ((old self).has_word(word, place) or (place == at and is_written(page, at.section, word)))
+  }
+
+  section = page.sections[at.section]
+  for done, heading in section.headings {
+    invariant every word: Letters, place: Place {
+      @has_word(word, place)
+        == ((old self).has_word(word, place)
+          or (place == at and any i in 0..done { words_in(section.headings[i]).has(word) }))
+    }
+
+    @add_words(words_in(heading), at, Counts { headings: 1 })
+  }
+
+  if at.section == 0 { @add_words(words_in(page.title), at, Counts { title: 1 }) }
+  @add_words(words_in(section.body), at, Counts { body: 1 })
+}
+
+fn Index.add_words(edit self, found: [Letters], at: Place, each_word: Counts) {
+  proved require every word in found { word.size >= 3 }
+  claim every word: Letters, place: Place {
+    @has_word(word, place)
+      == ((old self).has_word(word, place) or (place == at and found.has(word)))
+  }
+
+  for done, next in found {
+    invariant every word: Letters, place: Place {
+      @has_word(word, place)
+        == ((old self).has_word(word, place) or (place == at and found[..done].has(word)))
+    }
+
+    key = key_of(next)
     edit group = @groups.get_or_insert_by(key, () => WordGroup { key: copy key })
-    group.words.get_or_insert(word, Map()).get_or_insert(place, Counts {}).add(each_word)
+    group.words.get_or_insert(next, Map()).get_or_insert(at, Counts {}).add(each_word)
   }
 }
 

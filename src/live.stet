@@ -4,6 +4,7 @@ import cores
 import error
 import tasks
 import server/http { SignedIn }
+import server/saved_state
 import server/slots
 import ./build { Build }
 import ./site { Site }
@@ -30,6 +31,11 @@ const max_build_bytes = 3 << 30
 
 // Builds `uploaded`, saves it, and then has readers get it. Returns its build.
 pub fn publish(job: SignedIn<Text>, uploaded: Site) -> Frozen<Build> {
+  // Readers are only switched to this upload's build, and only once the store has saved a change.
+  claim before Live.switch_to(served) {
+    served.id == uploaded.id and saved_state.Database.change returned _
+  }
+
   // Uploads take turns. Otherwise one could be saved last while another is served, and each would
   // need its own memory.
   published = slots.run_when_free("publish", () => 1, forever, () => {
@@ -49,6 +55,8 @@ pub fn publish(job: SignedIn<Text>, uploaded: Site) -> Frozen<Build> {
 }
 
 fn build_within(uploaded: Site, max_bytes: Size) -> Frozen<Build> {
+  claim if succeeds { result.id == uploaded.id }
+
   built = tasks.isolated(tasks.Limits { memory: max_bytes }, () => {
     cores.compute(() => Frozen.of(Build(uploaded)))
   }) catch stop {

@@ -1,6 +1,7 @@
 // The routes that readers' browsers call. They have no CORS, since server/compression doesn't
 // compress for another origin's page.
 import error
+import server/compression
 import server/http { Anyone, Request, Response }
 import server/verbs { Verbs }
 import ./build { Summary }
@@ -15,6 +16,11 @@ pub fn add_routes(edit router: http.Router<Text>) {
 fn show_build(_: Anyone) -> Summary { Live.current().summary() }
 
 fn send_shard(_: Anyone, request: Request, key: Str) -> Response {
+  // Sending a shard doesn't compress it again.
+  claim never uses compression.Precompressed.new
+  claim never uses compression.Precompressed.add_coding
+  claim never uses compression.gzip
+
   letters = key.char_list()
   if not words.is_key(letters) { fail error.not_found("a key is three letters in lower case") }
   Live.current().response_for(letters, request)

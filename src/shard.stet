@@ -25,6 +25,12 @@ const max_label_bytes = 200
 
 // `group` comes from the index of `site`.
 pub fn Shard.new(site: Site, group: WordGroup) -> Shard {
+  // A shard names one build, and lists no page but that build's.
+  claim result.build == site.id
+  claim every listed in result.pages {
+    any entry in site.pages { entry.path == listed.path }
+  }
+
   var places = Numbering<Place> {}, terms = Map<Text, List<Size>>()
   for term, found in group.terms() {
     terms[text_of(term)] = found.map(place => places.number_of(place))

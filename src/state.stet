@@ -31,9 +31,9 @@ pub fn State.site(self) -> Site { Site(@pages.all().to_map()) }
 
 // Pages that haven't changed aren't written again.
 pub fn State.replace_site(edit self, next: Site) {
-  // No page is left but the upload's.
+  // The saved paths are exactly the upload's.
   claim every path: Text {
-    if @pages.row(path) is not none { next.pages.any(it => it.path == path) }
+    (@pages.row(path) is not none) == next.pages.any(it => it.path == path)
   }
 
   kept_paths = Set.of(next.pages.map(it => copy it.path))
