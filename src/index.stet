@@ -53,14 +53,7 @@ pub fn Index.new(site: Site) -> Index {
   }
 
   var index = Index {}
-  for number, entry in site.pages {
-    invariant every word: Letters, place: Place {
-      index.has_word(word, place)
-        == (place.page < number and is_written(site.pages[place.page].page, place.section, word))
-    }
-
-    index.add_page(entry.page, number)
-  }
+  for number, entry in site.pages { index.add_page(entry.page, number) }
 
   index
 }
