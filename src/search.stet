@@ -20,6 +20,7 @@ fn send_shard(_: Anyone, request: Request, key: Str) -> Response {
   claim never uses compression.Precompressed.new
   claim never uses compression.Precompressed.add_coding
   claim never uses compression.gzip
+  claim never uses compression.compress_response
 
   letters = key.char_list()
   if not words.is_key(letters) { fail error.not_found("a key is three letters in lower case") }
