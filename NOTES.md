@@ -22,3 +22,29 @@
 5. Only a build job with a live key changes the index.
 6. An upload takes effect whole or not at all, and one that was acknowledged survives a crash.
 7. A shard is compressed when it's built, and not when I ask for it.
+
+## Other rules
+- A page that has a `<main>` or a `role="main"` is indexed only there and in its `<title>`. Scripts,
+  styles, templates, frames, `<noscript>`, navigation and attributes such as `alt` are never indexed.
+- A heading's anchor is its own `id`, or else the first inside it, or else the last before it with no
+  text between. `<a name>` counts as an `id`. A heading with none, or with one that the page has
+  already used, belongs to the section above it, but still ranks as a heading.
+- The top of a page has the anchor "", and is where its title's words are found.
+- Places are ranked by their count of matches in the title, then in headings, then in the body. Ties
+  go by path, and then down the page.
+- A shard shows the first 200 bytes of a title or a heading, without a permalink's sign such as ¶.
+- Accents matter, so "resume" doesn't find "résumé". Text without spaces, such as Chinese, isn't
+  divided into words, so it's found only from the start of a run.
+- A key that no word begins with gets an empty shard. One that no word could begin with gets 404.
+- A shard of under 1,024 bytes is sent uncompressed.
+- The same pages always have the same build id, and uploading them again rebuilds nothing.
+- A path starts with one `/`, has at most 1,024 bytes, and has no `#`, `\` or ASCII control character.
+  A bad or repeated path, a file that isn't UTF-8, or a field that isn't a file gets 400 for the whole
+  upload, with its name in `field`. A form with no parts removes every page.
+- A build that needs over 3 GiB of memory, or more than the server has left, gets 413
+  `index_too_large` or 507, and the last build stays.
+- Uploads that overlap are built one at a time, and the last to be built wins.
+- An upload that gets a 5xx or no reply may still have been saved, and is then served by the next
+  start at the latest. It's always safe to send again.
+- Keys belong to the site. Any admin can revoke any key, a new password ends none, and a key can only
+  upload. An admin's session can't upload.
