@@ -3,7 +3,6 @@ import codec
 import json { Json }
 import parallel
 import sha256
-import zstd
 import server/compression { Precompressed }
 import server/http { Request, Response }
 import ./index { Index }
@@ -18,7 +17,10 @@ pub fn Build.new(site: Site) -> Build {
   claim result.id == site.id
 
   groups = Index(site).groups
-  shards = parallel.map(groups.keys(), key => (copy key, compressed(Shard(site, groups[key]))))
+  shards = parallel.map(
+    groups.keys(),
+    key => (copy key, Precompressed(response_of(Shard(site, groups[key])))),
+  )
   Build { id: site.id, page_count: site.pages.size, shards: Map.of_pairs(shards) }
 }
 
@@ -36,14 +38,8 @@ pub fn Build.response_for(self, key: [Char], request: Request) -> Response {
   empty
 }
 
-fn compressed(listing: Shard) -> Precompressed {
-  var kept = Precompressed(response_of(listing))
-  kept.add_coding(:zstd, zstd.compress)
-  kept
-}
-
 // A browser may keep a shard, but has to ask whether it's current, or it could show a removed page.
-// The tag is weak because the compressed copies share it.
+// The tag is weak because the compressed copy shares it.
 fn response_of(listing: Shard) -> Response {
   body = json.encode(listing)
   version = http.Version { tag: codec.hex(sha256.sha256(body)[..12]), weak: true }

@@ -3,7 +3,6 @@ import gzip
 import json
 import multipart
 import tasks
-import zstd
 import server/scenarios {
   Reply, TestClient, anonymous, as_user, kill, power_loss, set_disk_fault, start, wait,
 }
@@ -237,12 +236,8 @@ test "a browser gets the smallest copy that it accepts" {
     expect gzipped.header("content-encoding") == "gzip"
     expect gzip.decompress(gzipped.bytes(), 1 << 20) == plain.bytes()
 
-    with_zstd = browser.with_header("accept-encoding", "zstd").get("/shards/sec")
-    expect with_zstd.header("content-encoding") == "zstd"
-    expect zstd.decompress(with_zstd.bytes(), 1 << 20) == plain.bytes()
-
     best = browser.with_header("accept-encoding", "gzip, deflate, br, zstd").get("/shards/sec")
-    expect best.bytes().size == min(gzipped.bytes().size, with_zstd.bytes().size)
+    expect best.bytes() == gzipped.bytes() and best.bytes().size < plain.bytes().size
   })
 }
 
