@@ -187,6 +187,32 @@ test "a browser finds pages and anchors in the shard for what's typed" {
   })
 }
 
+// Uploads `html` as the only page, and returns the anchor and heading of each place that `term`
+// finds, best first.
+fn places_found(html: Str, term: Str) -> List<(Text, Text)> {
+  expect upload(build_job(), [("/p", html)]).status() == 200
+  listing = json.decode<Shard>(anonymous().get("/shards/{term[..3]}").body)
+  found = listing.terms.get(term) else return []
+  found.map(number => (copy listing.places[number].anchor, copy listing.places[number].heading))
+}
+
+test "a result links to the anchor on its heading's permalink" {
+  with_server(() => {
+    inside = """
+      <h2 id="intro">Intro</h2><p>Welcome</p>
+      <h2>Setup<a href="#setup" id="setup">#</a></h2><p>Install it</p>
+      """
+    expect places_found(inside, "install") == [("setup", "Setup")]
+    expect places_found(inside, "welcome") == [("intro", "Intro")]
+
+    legacy = `<h2>Setup<span><a href="#setup" id="setup">#</a></span><a id="old_setup"></a></h2>`
+    expect places_found(legacy, "setup") == [("setup", "Setup")]
+
+    before = `<p>Hello</p><a name="setup" href="#setup">§</a><h2>Setup</h2>`
+    expect places_found(before, "setup") == [("setup", "Setup")]
+  })
+}
+
 test "a removed page is in no shard, and nor is the old text of a changed one" {
   with_server(() => {
     job = build_job()
