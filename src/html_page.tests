@@ -92,3 +92,39 @@ test "any markup gives a top, and then sections with different anchors" (picks: 
   anchors = read_page(source).sections.map(it => copy it.anchor)
   expect anchors[0] == "" and Set.of(anchors).size == anchors.size
 }
+
+// Markup that has an anchor, and no text that's indexed. NAME stands for the anchor.
+const carriers: List<Text> = [
+  `<span id="NAME"></span>`,
+  `<img id="NAME">`,
+  `<a name="NAME"></a>`,
+  `<a href="/elsewhere" id="NAME"></a>`,
+  `<a href="#NAME" id="NAME"></a>`,
+  `<a href="#NAME" id="NAME">#</a>`,
+  `<a href="#other" name="NAME"> ¶ </a>`,
+  `<span><a href="#" id="NAME">🔗</a></span>`,
+  `<span id="NAME"><a href="#NAME">§</a></span>`,
+]
+
+fn carrier(pick: u8, name: Str) -> Text { carriers[pick % carriers.size].replace("NAME", name) }
+
+// The anchors are `prefix` and 0, 1, 2 and so on.
+fn numbered_carriers(picks: [u8], prefix: Str) -> Text {
+  List.filled_by(picks.size, at => carrier(picks[at], "{prefix}{at}")).join("")
+}
+
+test "a heading has the first anchor inside it, or else the last before it, whatever carries them" (
+  before: List<u8>,
+  inside: List<u8>,
+) {
+  heading = "<h2>Setup{numbered_carriers(inside, "inside")}</h2>"
+  expected: List<Text> = if not inside.is_empty() {
+    ["# [] Hello", "#inside0 [Setup]"]
+  } else if not before.is_empty() {
+    ["# [] Hello", "#before{before.size - 1} [Setup]"]
+  } else {
+    ["# [Setup] Hello"]
+  }
+
+  expect outline("<p>Hello</p>{numbered_carriers(before, "before")}{heading}") == expected
+}
