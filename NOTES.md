@@ -27,8 +27,9 @@
 - A page that has a `<main>` or a `role="main"` is indexed only there and in its `<title>`. Scripts,
   styles, templates, frames, `<noscript>`, navigation and attributes such as `alt` are never indexed.
 - A heading's anchor is its own `id`, or else the first inside it, or else the last before it with no
-  text between. `<a name>` counts as an `id`. A heading with none, or with one that the page has
-  already used, belongs to the section above it, but still ranks as a heading.
+  text between. `<a name>` counts as an `id`, and so does either on a permalink, whose sign isn't
+  text. A heading with none, or with one that the page has already used, belongs to the section
+  above it, but still ranks as a heading.
 - The top of a page has the anchor "", and is where its title's words are found.
 - Places are ranked by their count of matches in the title, then in headings, then in the body. Ties
   go by path, and then down the page.

@@ -11,6 +11,7 @@ pub fn read_page(source: Str) -> Page {
   while at < content.size {
     rest = content[at..]
     if starts_with_permalink(rest) {
+      reader.add(rest[0])  // The link may have the heading's anchor.
       at += 3
     } else if rest[0] is :start(tag) and is_left_out(tag) {
       at += element_size(rest, tag)
