@@ -37,6 +37,20 @@ test "a heading that can't be linked to stays in the section above it" {
     == ["# []", "#a [One|Two] before after"]
 }
 
+test "a link uses both its id and its name" {
+  expect outline(`<a id="a" name="b">Hello</a><h2 id="b">Setup</h2>`) == ["# [Setup] Hello"]
+
+  link = each(`<a id="a" name="b">`, `<a id="" name="b">`, `<a name="b" id="b">`)
+  expect outline("<p id=a>Hello<h2>{link}Setup</a></h2>") == ["# [] Hello", "#b [Setup]"]
+}
+
+test "a title or main content that's no part of the page isn't taken for the page's" {
+  name = each("template", "noscript", "iframe")
+  inert = "<{name}><title>Other</title><main><h2 id=a>Other</h2></main></{name}>"
+  source = "{inert}<title>Guide</title><h2 id=b>Setup</h2>"
+  expect outline(source) == ["# []", "#b [Setup]"] and read_page(source).title == "Guide"
+}
+
 test "a heading keeps a sign that isn't a permalink" {
   expect outline(`<h2 id="c"><a href="#c">C#</a></h2>`) == ["# []", "#c [C#]"]
 }

@@ -213,6 +213,24 @@ test "a result links to the anchor on its heading's permalink" {
   })
 }
 
+test "a result doesn't link to an id that its page used earlier" {
+  with_server(() => {
+    outside = """
+      <div id="search">Find</div>
+      <main><h2 id="intro">Intro</h2><h2 id="search">Search</h2></main>
+      """
+    expect places_found(outside, "search") == [("intro", "Intro")]
+    expect places_found(outside, "find").is_empty()
+
+    menu = `<nav><a id="setup" href="/">Home</a></nav><h2 id="setup">Setup<a id="other"></a></h2>`
+    expect places_found(menu, "setup") == [("other", "Setup")]
+
+    unused =
+      `<template><p id="setup">Hi</p></template><h2 id="setup">Setup</h2><nav id="setup"></nav>`
+    expect places_found(unused, "setup") == [("setup", "Setup")]
+  })
+}
+
 test "a removed page is in no shard, and nor is the old text of a changed one" {
   with_server(() => {
     job = build_job()
