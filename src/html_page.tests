@@ -142,3 +142,75 @@ test "a heading has the first anchor inside it, or else the last before it, what
 
   expect outline("<p>Hello</p>{numbered_carriers(before, "before")}{heading}") == expected
 }
+
+type Id = a | b | c | d  // With so few, a page often repeats one.
+
+// `is_indexed` and `is_on_page` are about what's inside the element.
+table Container | element: Str | role: Str    | is_indexed: Bool | is_on_page: Bool {
+  section       | "section"    | "region"     | true             | true
+  article       | "article"    | "article"    | true             | true
+  nav           | "nav"        | "none"       | false            | true
+  menu          | "div"        | "navigation" | false            | true
+  template      | "template"   | "none"       | false            | false
+  noscript      | "noscript"   | "none"       | false            | false
+  frame         | "iframe"     | "none"       | false            | false
+}
+
+type Containers = List<(Container, Id?)> where it.size <= 2
+
+// A heading in its containers, the outermost first. Some text follows them.
+data Block { containers: Containers, own: Id?, inside: Id? }
+
+fn id_attribute(id: Id?) -> Text {
+  if id is some(it) { " id={it.name}" } else { "" }
+}
+
+fn Block.html(self, heading: Str) -> Text {
+  var source = "<h2{id_attribute(@own)}>{heading}<span{id_attribute(@inside)}></span></h2>"
+  for (it, id) in reverse @containers {
+    source = "<{it.element} role={it.role}{id_attribute(id)}>{source}</{it.element}>"
+  }
+
+  "{source} text"
+}
+
+// Adds the block's ids to `used`, and returns the one that its heading should have.
+fn Block.anchor(self, edit used: Set<Id>) -> Id? {
+  var before: Id? = none
+  for (container, id) in @containers {
+    before = first_use(edit used, id) else before
+    if not container.is_on_page { return none }
+  }
+
+  own = first_use(edit used, @own)
+  inside = first_use(edit used, @inside)
+  if @containers.all(it => it.0.is_indexed) { own else inside else before } else { none }
+}
+
+fn first_use(edit used: Set<Id>, id: Id?) -> Id? {
+  if used.add(try id) { id } else { none }
+}
+
+test "an anchor is an id whose first use on the page is at its heading" (
+  above: List<Block>,
+  main_id: Id?,
+  content: List<Block>,
+  below: List<Block>,
+) {
+  var source = "", used = Set<Id>(), expected = List<(Text, Text)>()
+  for block in above {
+    source.add(block.html("Above"))
+    _ = block.anchor(edit used)
+  }
+
+  source.add("<main{id_attribute(main_id)}>")
+  _ = first_use(edit used, main_id)
+  for number, block in content {
+    source.add(block.html("Part {number}"))
+    if block.anchor(edit used) is some(id) { expected.push((id.name, "Part {number}")) }
+  }
+
+  source.add("</main>{below.map(block => block.html("Below")).join("")}")
+  expect read_page(source).sections[1..].map(it => (copy it.anchor, copy it.headings[0]))
+    == expected
+}
