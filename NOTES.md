@@ -12,6 +12,9 @@
 - **Do browsers fetch shards from another origin?** They're taken not to, so the service goes behind
   the documentation site's own host name. Another origin's page can't read a shard. Allowing that
   takes more than CORS, because the server library won't send such a page a compressed copy.
+- **Is an `<a name>` as good as an `id` of the same name?** It's taken to be, so the earlier is the
+  first use. But a browser prefers the `id` wherever it is, so on a page that has a heading's
+  `<a name="x">` and later another element's `id="x"`, the link leads to that element.
 
 ## Rules that must always hold
 1. Every term is in exactly one shard, the one that my browser computes from its first letters.
@@ -22,14 +25,20 @@
 5. Only a build job with a live key changes the index.
 6. An upload takes effect whole or not at all, and one that was acknowledged survives a crash.
 7. A shard is compressed when it's built, and not when I ask for it.
+8. A result's anchor is either the top of the page, or an id whose first use on the page is on that
+   result's heading, inside it or just before it.
 
 ## Other rules
 - A page that has a `<main>` or a `role="main"` is indexed only there and in its `<title>`. Scripts,
   styles, templates, frames, `<noscript>`, navigation and attributes such as `alt` are never indexed.
 - A heading's anchor is its own `id`, or else the first inside it, or else the last before it with no
   text between. `<a name>` counts as an `id`, and so does either on a permalink, whose sign isn't
-  text. A heading with none, or with one that the page has already used, belongs to the section
-  above it, but still ranks as a heading.
+  text. An id that the page has already used is passed over. A heading that's left with none belongs
+  to the section above it, but still ranks as a heading.
+- An id is used once any earlier element has it, even one that isn't indexed. An id in navigation,
+  outside the main content or on the main element itself is never a heading's anchor.
+- What's inside a template, a `<noscript>` or a frame is no part of the page. It uses no id, and
+  isn't the page's title or main content. Those elements' own ids are used like any other.
 - The top of a page has the anchor "", and is where its title's words are found.
 - Places are ranked by their count of matches in the title, then in headings, then in the body. Ties
   go by path, and then down the page.

@@ -5,7 +5,8 @@ import html/appearance
 import ./page { Page, Section }
 
 pub fn read_page(source: Str) -> Page {
-  tokens = html.tokens(source)
+  var tokens = page_tokens(source)
+  drop_repeated_anchors(edit tokens)
   content = main_content(tokens)
   var reader = Reader {}, at = 0
   while at < content.size {
@@ -22,6 +23,45 @@ pub fn read_page(source: Str) -> Page {
   }
 
   Page { title: title_of(tokens), sections: reader.finish() }
+}
+
+// What's inside a template, a <noscript> or a frame is no part of the page, so only their own tags
+// are kept.
+fn page_tokens(source: Str) -> List<Token> {
+  var tokens = List<Token>(), container = "", depth = 0
+  for token in html.tokenizer(source) {
+    if depth > 0 {
+      depth += depth_change(token, container)
+      if depth > 0 { continue }
+    } else if token is :start(tag) and is_inert(tag) {
+      container = tag.name
+      depth = 1
+    }
+
+    tokens.push(token)
+  }
+
+  tokens
+}
+
+fn is_inert(tag: Tag) -> Bool {
+  tag.name is "template" | "noscript" | "iframe" and not tag.foreign
+}
+
+// A link leads to the first element that has its anchor, whether or not that one is indexed. So
+// this has to see the whole page, before any of it is left out.
+fn drop_repeated_anchors(edit tokens: [Token]) {
+  var used = Set<Text>()
+  used.add("")  // the top of the page
+  for edit token in tokens {
+    if edit token is :start(tag) {
+      is_link = tag.name == "a"
+      tag.attributes.retain(((name, value)) => {
+        is_anchor = name == "id" or (name == "name" and is_link)
+        not is_anchor or used.add(value)
+      })
+    }
+  }
 }
 
 fn title_of(tokens: [Token]) -> Text {
@@ -62,12 +102,20 @@ fn element_size(tokens: [Token], tag: Tag) -> Int {
   if html.is_void(tag.name) or (tag.foreign and tag.is_self_closing) { return 1 }
   var depth = 0
   for at, token in tokens {
-    if token is :start(inner) and inner.name == tag.name { depth += 1 }
-    if token is :end(name) and name == tag.name { depth -= 1 }
+    depth += depth_change(token, tag.name)
     if depth == 0 { return at + 1 }
   }
 
   tokens.size
+}
+
+// Returns 1 if `token` opens an element with this name, and -1 if it closes one.
+fn depth_change(token: Token, name: Str) -> Int {
+  match token {
+    :start(tag) if tag.name == name => 1
+    :end(closed) if closed == name => -1
+    else => 0
+  }
 }
 
 // Site generators put a link such as <a href="#setup">¶</a> in each heading.
@@ -83,8 +131,7 @@ fn is_heading(name: Str) -> Bool { name is "h1" | "h2" | "h3" | "h4" | "h5" | "h
 
 // Returns what a link's fragment would have to be to lead to this element.
 fn anchor_of(tag: Tag) -> Text? {
-  anchor = try (tag.get("id") else if tag.name == "a" { tag.get("name") } else { none })
-  if anchor.is_empty() { none } else { copy anchor }
+  copy try (tag.get("id") else if tag.name == "a" { tag.get("name") } else { none })
 }
 
 // Leaves one space between words, and none at the ends.
@@ -99,7 +146,6 @@ type Reader {
   section: Section = Section {},
   heading: OpenHeading? = none,
   anchor_before: Text? = none,  // the last one since any text, as in <section id="setup"><h2>
-  anchors_seen: Set<Text> = Set(),
 }
 
 fn Reader.add(edit self, token: Token) {
@@ -117,12 +163,7 @@ fn Reader.add(edit self, token: Token) {
 fn Reader.start_element(edit self, tag: Tag) {
   if appearance.separates_words(tag.name) or tag.foreign { @add_text(" ") }
 
-  // A link leads to the first element that has its anchor, so a repeat is no use.
-  var anchor = anchor_of(tag)
-  if anchor is some(name) {
-    if @anchors_seen.has(name) { anchor = none } else { @anchors_seen.add(name) }
-  }
-
+  anchor = anchor_of(tag)
   if is_heading(tag.name) {
     @end_heading()
     @heading = OpenHeading { anchor, anchor_before: @anchor_before.take() }
