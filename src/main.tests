@@ -231,6 +231,17 @@ test "a result doesn't link to an id that its page used earlier" {
   })
 }
 
+test "a result shows its heading without a permalink's sign, but with any other link's text" {
+  with_server(() => {
+    signs = """
+      <h2 id="a">Setup<a href="#a">&#xF0C1;</a></h2>
+      <h2 id="b">Setup <a href="#b"><span>#</span></a></h2>
+      """
+    expect places_found(signs, "setup") == [("a", "Setup"), ("b", "Setup")]
+    expect places_found(`<h2 id="c"><a href="#c">Using C#</a></h2>`, "using") == [("c", "Using C#")]
+  })
+}
+
 test "a removed page is in no shard, and nor is the old text of a changed one" {
   with_server(() => {
     job = build_job()
