@@ -101,9 +101,12 @@ const fragments: List<Text> = [
   "<",
 ]
 
+fn one_of(choices: [Text], pick: u8) -> Text { copy choices[pick % choices.size] }
+
+fn any_markup(picks: [u8]) -> Text { picks.map(pick => one_of(fragments, pick)).join("") }
+
 test "any markup gives a top, and then sections with different anchors" (picks: List<u8>) {
-  source = picks.map(pick => copy fragments[pick % fragments.size]).join("")
-  anchors = read_page(source).sections.map(it => copy it.anchor)
+  anchors = read_page(any_markup(picks)).sections.map(it => copy it.anchor)
   expect anchors[0] == "" and Set.of(anchors).size == anchors.size
 }
 
@@ -118,9 +121,10 @@ const carriers: List<Text> = [
   `<a href="#other" name="NAME"> ¶ </a>`,
   `<span><a href="#" id="NAME">🔗</a></span>`,
   `<span id="NAME"><a href="#NAME">§</a></span>`,
+  `<a href="#NAME"><span id="NAME">&#xF0C1;</span></a>`,
 ]
 
-fn carrier(pick: u8, name: Str) -> Text { carriers[pick % carriers.size].replace("NAME", name) }
+fn carrier(pick: u8, name: Str) -> Text { one_of(carriers, pick).replace("NAME", name) }
 
 // The anchors are `prefix` and 0, 1, 2 and so on.
 fn numbered_carriers(picks: [u8], prefix: Str) -> Text {
@@ -213,4 +217,80 @@ test "an anchor is an id whose first use on the page is at its heading" (
   source.add("</main>{below.map(block => block.html("Below")).join("")}")
   expect read_page(source).sections[1..].map(it => (copy it.anchor, copy it.headings[0]))
     == expected
+}
+
+// These include both ends of each range of private-use characters.
+const signs: List<Text> = [
+  "¶",
+  "&para;",
+  "#",
+  "§",
+  "🔗",
+  "\u{200b}",
+  "&#xF0C1;",
+  "\u{e000}",
+  "\u{f8ff}",
+  "\u{f0000}",
+  "\u{ffffd}",
+  "\u{100000}",
+  "\u{10fffd}",
+]
+
+// What an empty link may hold. TEXT stands for where text goes.
+const wrappers: List<Text> = [
+  "TEXT",
+  " TEXT",
+  "TEXT\n",
+  "&nbsp;TEXT\u{2003}",
+  "<span>TEXT</span>",
+  `<b id="icon">TEXT</b>`,
+  "<div>TEXT</div>",
+  "<h3>TEXT</h3>",
+  `<img alt="Link">TEXT`,
+  "<!-- Link -->TEXT",
+  "<svg><title>Link</title><path/></svg>TEXT",
+  "TEXT<style>a.icon</style>",
+]
+
+fn wrapped(text: Str, picks: [u8]) -> Text {
+  var source: Text = text
+  for pick in picks { source = one_of(wrappers, pick).replace("TEXT", source) }
+  source
+}
+
+test "putting a sign in an empty # link changes no section" (
+  before: List<u8>,
+  inside: List<u8>,
+  sign: u8,
+  after: List<u8>,
+) {
+  link = each(`<a href="#">`, `<a href="#a" id="link">`)
+  (start, end) = each(("", ""), ("<h2 id=c>Set", "up</h2>"), ("<p id=c>", "<h2>Setup</h2>"))
+  source = "{any_markup(before)}{start}{link}{wrapped("SIGN", inside)}</a>{end}{any_markup(after)}"
+  expect outline(source.replace("SIGN", one_of(signs, sign))) == outline(source.replace("SIGN", ""))
+}
+
+test "any other link keeps its text" (inside: List<u8>, pick: u8) {
+  sign = one_of(signs, pick)
+  (link, text) = each(
+    (`<a href="/page#a">`, copy sign),
+    (`<a href="">`, copy sign),
+    ("<a>", copy sign),
+    (`<a href="#a">`, "{sign}{sign}"),
+    (`<a href="#a">`, "{sign} <i>{sign}</i>"),
+    (`<a href="#a">`, "C<i>{sign}</i>"),
+    (`<a href="#a">`, "<i>{sign}</i>1"),
+    (`<a href="#a">`, "*"),
+    (`<a href="#a">`, "\u{f900}"),
+  )
+  content = wrapped(text, inside)
+  expect outline("<h2 id=a>Setup{link}{content}</a></h2>")
+    == outline("<h2 id=a>Setup{content}</h2>")
+}
+
+test "a link that isn't closed ends with its heading, or at the next link" {
+  end = each("</h2>Install", `<a href="/"></h2>Install</a>`)
+  expect outline("<h2 id=a>Setup<a href=#a>¶{end}") == ["# []", "#a [Setup] Install"]
+  expect outline("<h2 id=a>Setup<a href=#a>¶") == ["# []", "#a [Setup]"]
+  expect outline("<a href=#a><h2 id=a>#</h2>Install</a>") == ["# []", "#a [#] Install"]
 }
