@@ -27,6 +27,7 @@
 7. A shard is compressed when it's built, and not when I ask for it.
 8. A result's anchor is either the top of the page, or an id whose first use on the page is on that
    result's heading, inside it or just before it.
+9. Putting a sign in an empty `#` link changes no anchor and no heading that's shown.
 
 ## Other rules
 - A page that has a `<main>` or a `role="main"` is indexed only there and in its `<title>`. Scripts,
@@ -43,10 +44,15 @@
 - Places are ranked by their count of matches in the title, then in headings, then in the body. Ties
   go by path, and then down the page.
 - A shard shows the first 200 bytes of a title or a heading, without a permalink's sign such as ¶.
+- White space around a permalink's sign still parts words. What's never indexed, such as an icon's
+  `<title>`, isn't part of a link's text. A link that isn't closed ends at the next link, or with the
+  heading that it's in.
 - Accents matter, so "resume" doesn't find "résumé". Text without spaces, such as Chinese, isn't
   divided into words, so it's found only from the start of a run.
 - A key that no word begins with gets an empty shard. One that no word could begin with gets 404.
 - A shard of under 1,024 bytes is sent uncompressed.
+- A page keeps the anchors and headings that it was saved with until it's uploaded again, even if a
+  newer server would read its HTML differently.
 - The same pages always have the same build id, and uploading them again rebuilds nothing.
 - A path starts with one `/`, has at most 1,024 bytes, and has no `#`, `\` or ASCII control character.
   A bad or repeated path, a file that isn't UTF-8, or a field that isn't a file gets 400 for the whole

@@ -7,22 +7,13 @@ import ./page { Page, Section }
 pub fn read_page(source: Str) -> Page {
   var tokens = page_tokens(source)
   drop_repeated_anchors(edit tokens)
-  content = main_content(tokens)
-  var reader = Reader {}, at = 0
-  while at < content.size {
-    rest = content[at..]
-    if starts_with_permalink(rest) {
-      reader.add(rest[0])  // The link may have the heading's anchor.
-      at += 3
-    } else if rest[0] is :start(tag) and is_left_out(tag) {
-      at += element_size(rest, tag)
-    } else {
-      reader.add(rest[0])
-      at += 1
-    }
-  }
+  title = title_of(tokens)
+  keep_indexed(edit tokens)
+  erase_permalink_signs(edit tokens)
 
-  Page { title: title_of(tokens), sections: reader.finish() }
+  var reader = Reader {}
+  for token in tokens { reader.add(token) }
+  Page { title, sections: reader.finish() }
 }
 
 // What's inside a template, a <noscript> or a frame is no part of the page, so only their own tags
@@ -79,16 +70,33 @@ fn title_of(tokens: [Token]) -> Text {
   ""
 }
 
-// A page that marks its main content is read only there, so that the menus and footers that every
-// page repeats don't match.
-fn main_content(tokens: [Token]) -> [Token] {
-  for at, token in tokens {
-    if token is :start(tag) and (tag.name == "main" or tag.get("role") == "main") {
-      return tokens[at + 1..at + element_size(tokens[at..], tag)]
+// Keeps the main content, without the elements that are left out of it.
+fn keep_indexed(edit tokens: List<Token>) {
+  (start, end) = main_content(tokens)
+  var kept = 0, at = start
+  while at < end {
+    if tokens[at] is :start(tag) and is_left_out(tag) {
+      at += element_size(tokens[at..end], tag)
+    } else {
+      tokens.swap(kept, at)
+      kept += 1
+      at += 1
     }
   }
 
-  tokens
+  tokens.truncate(kept)
+}
+
+// A page that marks its main content is read only there, so that the menus and footers that every
+// page repeats don't match. Returns where that starts and ends.
+fn main_content(tokens: [Token]) -> (Int, Int) {
+  for at, token in tokens {
+    if token is :start(tag) and (tag.name == "main" or tag.get("role") == "main") {
+      return (at + 1, at + element_size(tokens[at..], tag))
+    }
+  }
+
+  (0, tokens.size)
 }
 
 fn is_left_out(tag: Tag) -> Bool {
@@ -118,13 +126,43 @@ fn depth_change(token: Token, name: Str) -> Int {
   }
 }
 
-// Site generators put a link such as <a href="#setup">¶</a> in each heading.
-fn starts_with_permalink(tokens: [Token]) -> Bool {
-  [:start(tag), :text(sign), :end("a"), ..] = tokens else return false
-  tag.name == "a"
-    and tag.get("href") is some(link)
-    and link.starts_with("#")
-    and sign.trim() is "¶" | "#" | "§" | "🔗" | "\u{200b}"
+// Site generators put a link such as <a href="#setup">¶</a> in each heading. Only its sign goes,
+// since the link or the markup inside it may have the heading's anchor.
+fn erase_permalink_signs(edit tokens: [Token]) {
+  for at in 0..tokens.size {
+    offset = find_permalink_sign(tokens[at..]) else continue
+    if edit tokens[at + offset] is :text(text) { text = text.replace(unicode.trim(text), "") }
+  }
+}
+
+// If `tokens` begin with a permalink, returns the position of the text that has its sign.
+fn find_permalink_sign(tokens: [Token]) -> Int? {
+  [:start(link), ..] = tokens else return none
+  if link.name != "a" or not (try link.get("href")).starts_with("#") { return none }
+
+  // As in a browser, a link that isn't closed ends at the next, or with the heading that it's in.
+  var sign_at: Int? = none, holds_heading = false
+  for at in 1..tokens.size {
+    match tokens[at] {
+      :start(tag) if tag.name == "a" => break
+      :start(tag) if is_heading(tag.name) => holds_heading = true
+      :end(name) if name == "a" or (is_heading(name) and not holds_heading) => break
+      :text(text) if not unicode.trim(text).is_empty() => {
+        if sign_at is not none or not is_sign(unicode.trim(text)) { return none }
+        sign_at = at
+      }
+      else => {}
+    }
+  }
+
+  sign_at
+}
+
+// Icon fonts draw their pictures for private-use characters.
+fn is_sign(text: Str) -> Bool {
+  text.char_count() == 1 and text.chars.all(char => {
+    char is '¶' | '#' | '§' | '🔗' | '\u{200b}' or unicode.category(char) is :private_use
+  })
 }
 
 fn is_heading(name: Str) -> Bool { name is "h1" | "h2" | "h3" | "h4" | "h5" | "h6" }

@@ -266,7 +266,8 @@ test "putting a sign in an empty # link changes no section" (
 ) {
   link = each(`<a href="#">`, `<a href="#a" id="link">`)
   (start, end) = each(("", ""), ("<h2 id=c>Set", "up</h2>"), ("<p id=c>", "<h2>Setup</h2>"))
-  source = "{any_markup(before)}{start}{link}{wrapped("SIGN", inside)}</a>{end}{any_markup(after)}"
+  above = "{any_markup(before)}</title>"  // In an open title, <a> is text and not a link.
+  source = "{above}{start}{link}{wrapped("SIGN", inside)}</a>{end}{any_markup(after)}"
   expect outline(source.replace("SIGN", one_of(signs, sign))) == outline(source.replace("SIGN", ""))
 }
 
