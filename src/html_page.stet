@@ -5,54 +5,67 @@ import html/appearance
 import ./page { Page, Section }
 
 pub fn read_page(source: Str) -> Page {
-  var tokens = page_tokens(source)
-  drop_repeated_anchors(edit tokens)
-  title = title_of(tokens)
-  keep_indexed(edit tokens)
-  erase_permalink_signs(edit tokens)
+  tokens = page_tokens(source)
+  content = main_content(tokens)
+  var reader = Reader {}, at = 0, sign_at: Int? = none
+  while at < content.size {
+    rest = content[at..]
+    if rest[0] is :start(tag) {
+      if is_left_out(tag) {
+        at += element_size(rest, tag)
+        continue
+      }
 
-  var reader = Reader {}
-  for token in tokens { reader.add(token) }
-  Page { title, sections: reader.finish() }
+      if find_permalink_sign(rest, tag) is some(offset) { sign_at = at + offset }
+    }
+
+    // Only a permalink's sign is skipped, since its markup may have the heading's anchor.
+    if sign_at == at and rest[0] is :text(text) {
+      reader.add_text(text.replace(unicode.trim(text), ""))
+    } else {
+      reader.add(rest[0])
+    }
+
+    at += 1
+  }
+
+  Page { title: title_of(tokens), sections: reader.finish() }
 }
 
-// What's inside a template, a <noscript> or a frame is no part of the page, so only their own tags
-// are kept.
+// Returns the tokens that are part of the page, with each anchor only at its first use. A link
+// leads there whether or not that element is indexed, so this comes before anything is left out.
 fn page_tokens(source: Str) -> List<Token> {
-  var tokens = List<Token>(), container = "", depth = 0
-  for token in html.tokenizer(source) {
-    if depth > 0 {
-      depth += depth_change(token, container)
-      if depth > 0 { continue }
-    } else if token is :start(tag) and is_inert(tag) {
-      container = tag.name
-      depth = 1
+  var tokens = List<Token>(), used = Set<Text>(), inert_name = "", inert_depth = 0
+  var tokenizer = html.tokenizer(source)
+  loop {
+    var token = tokenizer.next() else return tokens
+    if inert_depth > 0 {
+      inert_depth += depth_change(token, inert_name)
+      if inert_depth > 0 { continue }
+    } else if edit token is :start(tag) {
+      drop_used_anchors(edit tag, edit used)
+      if is_inert(tag) {
+        inert_name = tag.name
+        inert_depth = 1
+      }
     }
 
     tokens.push(token)
   }
-
-  tokens
 }
 
+// Returns whether what's inside this element is no part of the page.
 fn is_inert(tag: Tag) -> Bool {
   tag.name is "template" | "noscript" | "iframe" and not tag.foreign
 }
 
-// A link leads to the first element that has its anchor, whether or not that one is indexed. So
-// this has to see the whole page, before any of it is left out.
-fn drop_repeated_anchors(edit tokens: [Token]) {
-  var used = Set<Text>()
-  used.add("")  // the top of the page
-  for edit token in tokens {
-    if edit token is :start(tag) {
-      is_link = tag.name == "a"
-      tag.attributes.retain(((name, value)) => {
-        is_anchor = name == "id" or (name == "name" and is_link)
-        not is_anchor or used.add(value)
-      })
-    }
-  }
+// Adds the tag's anchors to `used`, and removes from the tag any that's empty or was there already.
+fn drop_used_anchors(edit tag: Tag, edit used: Set<Text>) {
+  is_link = tag.name == "a"
+  tag.attributes.retain(((name, value)) => {
+    is_anchor = name == "id" or (name == "name" and is_link)
+    not is_anchor or (not value.is_empty() and used.add(value))
+  })
 }
 
 fn title_of(tokens: [Token]) -> Text {
@@ -70,33 +83,16 @@ fn title_of(tokens: [Token]) -> Text {
   ""
 }
 
-// Keeps the main content, without the elements that are left out of it.
-fn keep_indexed(edit tokens: List<Token>) {
-  (start, end) = main_content(tokens)
-  var kept = 0, at = start
-  while at < end {
-    if tokens[at] is :start(tag) and is_left_out(tag) {
-      at += element_size(tokens[at..end], tag)
-    } else {
-      tokens.swap(kept, at)
-      kept += 1
-      at += 1
-    }
-  }
-
-  tokens.truncate(kept)
-}
-
 // A page that marks its main content is read only there, so that the menus and footers that every
-// page repeats don't match. Returns where that starts and ends.
-fn main_content(tokens: [Token]) -> (Int, Int) {
+// page repeats don't match.
+fn main_content(tokens: [Token]) -> [Token] {
   for at, token in tokens {
     if token is :start(tag) and (tag.name == "main" or tag.get("role") == "main") {
-      return (at + 1, at + element_size(tokens[at..], tag))
+      return tokens[at + 1..at + element_size(tokens[at..], tag)]
     }
   }
 
-  (0, tokens.size)
+  tokens
 }
 
 fn is_left_out(tag: Tag) -> Bool {
@@ -126,24 +122,19 @@ fn depth_change(token: Token, name: Str) -> Int {
   }
 }
 
-// Site generators put a link such as <a href="#setup">¶</a> in each heading. Only its sign goes,
-// since the link or the markup inside it may have the heading's anchor.
-fn erase_permalink_signs(edit tokens: [Token]) {
-  for at in 0..tokens.size {
-    offset = find_permalink_sign(tokens[at..]) else continue
-    if edit tokens[at + offset] is :text(text) { text = text.replace(unicode.trim(text), "") }
-  }
-}
-
-// If `tokens` begin with a permalink, returns the position of the text that has its sign.
-fn find_permalink_sign(tokens: [Token]) -> Int? {
-  [:start(link), ..] = tokens else return none
+// Site generators put a link such as <a href="#setup">¶</a> in each heading. If `tokens` begin with
+// one, whose start tag is `link`, returns the position of the text that has its sign.
+fn find_permalink_sign(tokens: [Token], link: Tag) -> Int? {
   if link.name != "a" or not (try link.get("href")).starts_with("#") { return none }
 
   // As in a browser, a link that isn't closed ends at the next, or with the heading that it's in.
-  var sign_at: Int? = none, holds_heading = false
-  for at in 1..tokens.size {
+  var at = 1, sign_at: Int? = none, holds_heading = false
+  while at < tokens.size {
     match tokens[at] {
+      :start(tag) if is_left_out(tag) => {
+        at += element_size(tokens[at..], tag)
+        continue
+      }
       :start(tag) if tag.name == "a" => break
       :start(tag) if is_heading(tag.name) => holds_heading = true
       :end(name) if name == "a" or (is_heading(name) and not holds_heading) => break
@@ -153,6 +144,8 @@ fn find_permalink_sign(tokens: [Token]) -> Int? {
       }
       else => {}
     }
+
+    at += 1
   }
 
   sign_at
