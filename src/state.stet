@@ -27,7 +27,28 @@ pub State is saved_state.Stored {
 
 pub const database = saved_state.Database<State>.new()
 
-pub fn State.site(self) -> Site { Site(@pages.all().to_map()) }
+// The saved pages are exactly the site's, each with its title, anchors, headings and text.
+pub spec fn State.holds(self, saved: Site) -> Bool {
+  every path: Text, page: Page { (@pages.row(path) == page) == saved.has(path, page) }
+}
+
+pub fn State.site(self) -> Site {
+  claim @holds(result)
+
+  // The site that was saved comes back unchanged, and with the same id.
+  claim every saved: Site {
+    if @holds(saved) { result == saved }
+  }
+
+  found = Site(@pages.all().to_map())
+  prove every saved: Site {
+    if @holds(saved) { found == saved }
+  } by {
+    site.pages_decide_site(found, saved)
+  }
+
+  found
+}
 
 // Pages that haven't changed aren't written again.
 pub fn State.replace_site(edit self, next: Site) {
@@ -35,6 +56,8 @@ pub fn State.replace_site(edit self, next: Site) {
   claim every path: Text {
     (@pages.row(path) is not none) == next.pages.any(it => it.path == path)
   }
+
+  claim @holds(next)
 
   kept_paths = Set.of(next.pages.map(it => copy it.path))
   for path in @pages.all().keys() {

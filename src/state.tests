@@ -7,10 +7,18 @@ fn is_allowed(user_id: Str, before: State, after: State) -> Bool {
   tx.broken_rule is none
 }
 
-test "only a build job changes pages" {
-  before = State {}
-  var after = copy before
-  after.replace_site(Site(Map.of_pairs([("/a", Page {})])))
+fn with_titles(titles: [(Str, Str)]) -> State {
+  var state = State {}
+  state.replace_site(Site(Map.of(titles, ((path, title)) => (copy path, Page { title }))))
+  state
+}
+
+test "only a build job adds, edits or removes a page" {
+  (before, after) = each(
+    (with_titles([]), with_titles([("/a", "one")])),
+    (with_titles([("/a", "one")]), with_titles([("/a", "two")])),
+    (with_titles([("/a", "one")]), with_titles([])),
+  )
   expect is_allowed("key:1", before, after)
   expect not is_allowed(each("", "ann"), before, after)
 }
