@@ -1,7 +1,7 @@
 // The inverted index: which places each term finds, best first, and which shard each term is in.
 import ./page { Page }
 import ./site { Site }
-import ./words { Letters, is_term_of, key_of, terms_of, words_in }
+import ./words { Letters, has_key, is_term_of, key_of, terms_of, words_in }
 
 // A section of a page, by their positions in the site that was indexed.
 pub data Place { page: Size, section: Size }
@@ -44,16 +44,42 @@ spec fn is_written(page: Page, position: Int, word: Letters) -> Bool {
       or words_in(section.body).has(word))
 }
 
+spec fn is_on_site(site: Site, word: Letters, place: Place) -> Bool {
+  place.page < site.pages.size and is_written(site.pages[place.page].page, place.section, word)
+}
+
+// What a search should find, with no index: the places with a word that the term is a prefix of.
+pub spec fn finds(site: Site, term: [Char], place: Place) -> Bool {
+  opaque
+  any word: Letters { is_term_of(term, word) and is_on_site(site, word, place) }
+}
+
+// The group has all of the site's words that begin with its key, and no others.
+pub spec fn WordGroup.is_of(self, site: Site) -> Bool {
+  every word: Letters, place: Place {
+    lists(@words, word, place) == (has_key(word, @key) and is_on_site(site, word, place))
+  }
+}
+
 pub fn Index.new(site: Site) -> Index {
   // The index has every word of the site at its place, and nothing else.
   claim every word: Letters, place: Place {
-    result.has_word(word, place)
-      == (place.page < site.pages.size
-        and is_written(site.pages[place.page].page, place.section, word))
+    result.has_word(word, place) == is_on_site(site, word, place)
+  }
+
+  claim every _, group in result.groups { group.is_of(site) }
+  claim every term: Letters, place: Place {
+    if finds(site, term, place) { result.groups.has(term[..3]) }
   }
 
   var index = Index {}
-  for number, entry in site.pages { index.add_page(entry.page, number) }
+  for number, entry in site.pages {
+    invariant every word: Letters, place: Place {
+      index.has_word(word, place) == (place.page < number and is_on_site(site, word, place))
+    }
+
+    index.add_page(entry.page, number)
+  }
 
   index
 }
@@ -118,6 +144,18 @@ fn Index.add_words(edit self, found: [Letters], at: Place, each_word: Counts) {
   }
 }
 
+pub spec fn WordGroup.matches(self, term: [Char], place: Place) -> Bool {
+  any word, occurrences in @words { is_term_of(term, word) and occurrences.has(place) }
+}
+
+// A search loses nothing by looking only in the group for its term's key.
+pub proof fn one_group_is_enough(group: WordGroup, site: Site) {
+  require group.is_of(site)
+  claim every term: Letters, place: Place {
+    group.matches(term, place) == (has_key(term, group.key) and finds(site, term, place))
+  }
+}
+
 // Returns the terms of this group's shard, each with the places that it finds, best first.
 pub fn WordGroup.terms(self) -> Map<Letters, List<Place>> {
   // Every term is in the shard that its first three letters name.
@@ -125,8 +163,7 @@ pub fn WordGroup.terms(self) -> Map<Letters, List<Place>> {
 
   // A term finds a place exactly when it's a prefix, of three letters or more, of a word there.
   claim every term: Letters, place: Place {
-    (result.get(term) is some(places) and places.has(place))
-      == any word, occurrences in @words { is_term_of(term, word) and occurrences.has(place) }
+    (result.get(term) is some(places) and places.has(place)) == @matches(term, place)
   }
 
   var found = Table()

@@ -1,9 +1,9 @@
 // A shard as a browser gets it. It has all that's needed to show its results, and refers to nothing
 // outside itself, so it can't be read against another build's list of pages.
 import json { Json }
-import ./index { Place, WordGroup }
+import ./index { Place, WordGroup, finds }
 import ./site { Site }
-import ./words { text_of }
+import ./words { Letters, has_key, letters_of, text_of }
 
 pub data ListedPage is Json { path: Text, title: Text }
 
@@ -23,49 +23,186 @@ pub data Shard is Json {
 // indexed.
 const max_label_bytes = 200
 
-// `group` comes from the index of `site`.
-pub fn Shard.new(site: Site, group: WordGroup) -> Shard {
-  // A shard names one build, and lists no page but that build's.
-  claim result.build == site.id
-  claim every listed in result.pages {
-    any entry in site.pages { entry.path == listed.path }
-  }
+// The shard's place with this number links to `place`, and shows its title and its heading.
+spec fn Shard.shows(self, number: Size, site: Site, place: Place) -> Bool {
+  opaque
+  site.pages.get(place.page) is some(entry)
+    and entry.page.sections.get(place.section) is some(section)
+    and @places.get(number) is some(listed)
+    and listed.anchor == section.anchor
+    and listed.heading == (section.headings.first() else "").first_bytes(200)
+    and @pages.get(listed.page) is some(listed_page)
+    and listed_page.path == entry.path
+    and listed_page.title == entry.page.title.first_bytes(200)
+}
 
-  var places = Numbering<Place> {}, terms = Map<Text, List<Size>>()
-  for term, found in group.terms() {
-    terms[text_of(term)] = found.map(place => places.number_of(place))
+// The shard names the site's build, and has no page or place that isn't the site's.
+spec fn Shard.is_wholly_from(self, site: Site) -> Bool {
+  @build == site.id
+    and (every listed in @pages {
+      any entry in site.pages {
+        listed.path == entry.path and listed.title == entry.page.title.first_bytes(200)
+      }
+    })
+    and every number in 0..@places.size {
+      any place: Place { @shows(number, site, place) }
+    }
+}
+
+// Each term belongs under the key, and lists only places that it should find.
+spec fn Shard.has_only_matches(self, site: Site, key: [Char]) -> Bool {
+  every term, numbers in @terms {
+    has_key(letters_of(term), key) and every number in numbers {
+      any place: Place {
+        finds(site, letters_of(term), place) and @shows(number, site, place)
+      }
+    }
   }
+}
+
+// Each term that belongs under the key lists every place that it should find.
+spec fn Shard.has_all_matches(self, site: Site, key: [Char]) -> Bool {
+  every letters: Letters, place: Place {
+    if has_key(letters, key) and finds(site, letters, place) {
+      any term, numbers in @terms {
+        letters_of(term) == letters and any number in numbers { @shows(number, site, place) }
+      }
+    }
+  }
+}
+
+// This is the shard that a reader should get for `key`, while `site` is being served.
+pub spec fn Shard.is_right_for(self, site: Site, key: [Char]) -> Bool {
+  letters_of(@key) == key
+    and @is_wholly_from(site)
+    and @has_only_matches(site, key)
+    and @has_all_matches(site, key)
+}
+
+pub fn Shard.new(site: Site, group: WordGroup) -> Shard {
+  proved require group.is_of(site)
+  claim result.is_right_for(site, group.key)
+
+  ranked = group.terms()
+  var places = Numbering<Place> {}
+  terms = number_terms(ranked, edit places)
 
   var pages = Numbering<Size> {}
-  listed_places = places.items().map(place => {
+  page_numbers = pages.numbers_of(places.items.map(place => place.page))
+  listed_places = List.filled_by(places.items.size, at => {
+    place = places.items[at]
     section = site.pages[place.page].page.sections[place.section]
     heading = label(section.headings.first() else "")
-    ListedPlace { page: pages.number_of(place.page), anchor: section.anchor, heading }
+    ListedPlace { page: page_numbers[at], anchor: section.anchor, heading }
   })
 
-  listed_pages = pages.items().map(number => {
+  listed_pages = pages.items.map(number => {
     ListedPage { path: site.pages[number].path, title: label(site.pages[number].page.title) }
   })
 
-  Shard {
+  made = Shard {
     build: site.id,
     key: text_of(group.key),
     pages: listed_pages,
     places: listed_places,
     terms,
   }
+
+  prove every number, place in places.items { made.shows(number, site, place) }
+  prove made.is_wholly_from(site)
+  prove made.lists(site, ranked)
+  proof index.one_group_is_enough(group, site)
+  proof lists_the_matches(made, site, group.key, ranked)
+  made
+}
+
+// The shard has just these terms, each with its places in their order.
+spec fn Shard.lists(self, site: Site, ranked: Map<Letters, List<Place>>) -> Bool {
+  (every term, numbers in @terms {
+    ranked.get(letters_of(term)) is some(found)
+      and numbers.size == found.size
+      and every at in 0..found.size { @shows(numbers[at], site, found[at]) }
+  })
+    and every letters, _ in ranked {
+      any term, _ in @terms { letters_of(term) == letters }
+    }
+}
+
+proof fn lists_the_matches(
+  made: Shard,
+  site: Site,
+  key: [Char],
+  ranked: Map<Letters, List<Place>>,
+) {
+  require made.lists(site, ranked)
+  require every term, _ in ranked { has_key(term, key) }
+  require every term: Letters, place: Place {
+    (ranked.get(term) is some(found) and found.has(place))
+      == (has_key(term, key) and finds(site, term, place))
+  }
+
+  claim made.has_only_matches(site, key)
+  claim made.has_all_matches(site, key)
+}
+
+// Returns each term as text, with the numbers of its places in their order.
+fn number_terms(
+  ranked: Map<Letters, List<Place>>,
+  edit places: Numbering<Place>,
+) -> Map<Text, List<Size>> {
+  claim every term, numbers in result {
+    ranked.get(letters_of(term)) is some(found) and places.stand_for(numbers, found)
+  }
+
+  claim every letters, _ in ranked {
+    any term, _ in result { letters_of(term) == letters }
+  }
+
+  var terms = Map<Text, List<Size>>()
+  for letters, found in ranked {
+    invariant every term, numbers in terms {
+      ranked.get(letters_of(term)) is some(its) and places.stand_for(numbers, its)
+    }
+
+    invariant every done, _ in ranked {
+      _rest.has(done) or any term, _ in terms { letters_of(term) == done }
+    }
+
+    terms[text_of(letters)] = places.numbers_of(found)
+  }
+
+  terms
 }
 
 fn label(text: Str) -> Text { copy text.first_bytes(max_label_bytes) }
 
 // Numbers items from 0, in the order that they're first seen.
-type Numbering<T: Key + Plain> { numbers: Map<T, Size> = Map() }
+type Numbering<T: Key + Plain> { items: List<T> = [], numbers: Map<T, Size> = Map() }
+  claim every item, number in @numbers { @items.get(number) == item }
+
+spec fn Numbering.stand_for(self, numbers: [Size], items: [T]) -> Bool {
+  numbers.size == items.size and every at, number in numbers { @items.get(number) == items[at] }
+}
+
+fn Numbering.numbers_of(edit self, items: [T]) -> List<Size> {
+  claim @stand_for(result, items)
+  claim (old @items).is_prefix_of(@items)
+
+  var numbers = List<Size>()
+  numbers.reserve(items.size)
+  for done, item in items {
+    invariant @stand_for(numbers, items[..done]) and (old @items).is_prefix_of(@items)
+
+    numbers.push(@number_of(item))
+  }
+
+  numbers
+}
 
 fn Numbering.number_of(edit self, item: T) -> Size {
   if @numbers.get(item) is some(number) { return number }
-  next = @numbers.size
+  next = @items.size
   @numbers[item] = next
+  @items.push(item)
   next
 }
-
-fn Numbering.items(self) -> List<T> { @numbers.keys() }

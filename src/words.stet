@@ -57,6 +57,9 @@ pub fn terms_of(word: [Char]) -> List<Letters> {
   terms
 }
 
+// The spec's rule: a term belongs in the shard that its first three letters name.
+pub spec fn has_key(term: [Char], key: [Char]) -> Bool { term.size >= 3 and term[..3] == key }
+
 // Returns the key of the shard that holds a term, or all the terms of a word.
 pub fn key_of(term: [Char]) -> [Char] {
   require term.size >= min_term_size
@@ -71,8 +74,17 @@ pub fn is_key(letters: [Char]) -> Bool {
     and letters.all(char => (is_letter(char) or is_mark(char)) and fold(char) == char)
 }
 
+pub spec fn letters_of(text: Str) -> [Char] { text.chars.remaining() }
+
 pub fn text_of(letters: [Char]) -> Text {
+  claim letters_of(result) == letters
+
   var text = ""
-  for letter in letters { text.push_char(letter) }
+  for at, letter in letters {
+    invariant letters_of(text) == letters[..at]
+
+    text.push_char(letter)
+  }
+
   text
 }
