@@ -5,23 +5,56 @@ import parallel
 import sha256
 import server/compression { Precompressed }
 import server/http { Request, Response }
-import ./index { Index }
+import ./index { Index, Place, finds }
 import ./shard { Shard }
 import ./site { Site }
-import ./words { Letters, text_of }
+import ./words { Letters, has_key, text_of }
 
-// A Build is made whole from one Site and never edited, so it can't hold a shard of another.
-pub type Build { pub readonly id: Text, page_count: Size, shards: Map<Letters, Precompressed> }
+// A shard's response, and the shard that it was made from.
+type KeptShard { copies: Precompressed, listing: ProofOnly<Shard> }
+  claim identical(@copies, compressed(@listing))
+
+fn KeptShard.new(listing: Shard) -> KeptShard {
+  KeptShard { copies: compressed(listing), listing: proof_only(listing) }
+}
+
+fn KeptShard.response_for(self, request: Request) -> Response {
+  claim last Precompressed.response_for(copies, _) returned sent
+    and identical(copies, @copies)
+    and identical(sent, result)
+
+  @copies.response_for(request)
+}
+
+fn compressed(listing: Shard) -> Precompressed { Precompressed(response_of(listing)) }
+
+// A Build is made whole from one Site and never edited.
+pub type Build {
+  pub readonly id: Text,
+  pub readonly site: ProofOnly<Site>,
+  page_count: Size,
+  shards: Map<Letters, KeptShard>,
+}
+  claim @id == @site.id and @page_count == @site.pages.size
+  // Each shard is kept under its own key, and is of this build's site.
+  claim every key, kept in @shards { kept.listing.is_right_for(@site, key) }
+  // No term that should find something is left without a shard.
+  claim every term: Letters, place: Place {
+    if finds(@site, term, place) { term.size >= 3 and @shards.has(term[..3]) }
+  }
 
 pub fn Build.new(site: Site) -> Build {
   claim result.id == site.id
+  claim result.site == site
 
   groups = Index(site).groups
-  shards = parallel.map(
-    groups.keys(),
-    key => (copy key, Precompressed(response_of(Shard(site, groups[key])))),
-  )
-  Build { id: site.id, page_count: site.pages.size, shards: Map.of_pairs(shards) }
+  shards = parallel.map(groups.keys(), key => (copy key, KeptShard(Shard(site, groups[key]))))
+  Build {
+    id: site.id,
+    site: proof_only(site),
+    page_count: site.pages.size,
+    shards: Map.of_pairs(shards),
+  }
 }
 
 pub data Summary is Json { build: Text, pages: Size, shards: Size }
@@ -32,15 +65,33 @@ pub fn Build.summary(self) -> Summary {
 
 // A key that no word begins with has an empty shard, so that a browser needs no special case.
 pub fn Build.response_for(self, key: [Char], request: Request) -> Response {
+  // The response is made from the right shard for this key, whether that was kept or is empty.
+  claim (last KeptShard.response_for(kept, _) returned sent
+      and kept.listing.is_right_for(@site, key)
+      and identical(sent, result))
+    or (last uncompressed_response(listing, _) returned sent
+      and listing.is_right_for(@site, key)
+      and identical(sent, result))
+
   if @shards.get(key) is some(kept) { return kept.response_for(request) }
-  var empty = response_of(Shard { build: @id, key: text_of(key) })
-  empty.apply_conditions(request)
-  empty
+  empty = Shard { build: @id, key: text_of(key) }
+  proof shard.empty_is_right(empty, @site, key)
+  uncompressed_response(empty, request)
+}
+
+fn uncompressed_response(listing: Shard, request: Request) -> Response {
+  claim if result.status == 200 { result.bytes() is some(body) and json.spells(body, listing) }
+
+  var response = response_of(listing)
+  response.apply_conditions(request)
+  response
 }
 
 // A browser may keep a shard, but has to ask whether it's current, or it could show a removed page.
 // The tag is weak because the compressed copy shares it.
 fn response_of(listing: Shard) -> Response {
+  claim result.bytes() is some(body) and json.spells(body, listing)
+
   body = json.encode(listing)
   version = http.Version { tag: codec.hex(sha256.sha256(body)[..12]), weak: true }
   http.json(200, body).header("cache-control", "public, no-cache").header("etag", version.etag())

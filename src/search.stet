@@ -4,7 +4,7 @@ import error
 import server/compression
 import server/http { Anyone, Request, Response }
 import server/verbs { Verbs }
-import ./build { Summary }
+import ./build { Build, Summary }
 import ./live { Live }
 import ./words
 
@@ -16,6 +16,17 @@ pub fn add_routes(edit router: http.Router<Text>) {
 fn show_build(_: Anyone) -> Summary { Live.current().summary() }
 
 fn send_shard(_: Anyone, request: Request, key: Str) -> Response {
+  // The reply is the current build's response for the key in the path, and for no other.
+  claim if succeeds {
+    last Live.current returned current
+      and last Build.response_for(used, asked, _) returned sent
+      and identical(used, current)
+      and asked == words.letters_of(key)
+      and identical(sent, result)
+  }
+
+  claim succeeds == words.is_key(key.char_list())
+
   // Sending a shard doesn't compress it again.
   claim never uses compression.Precompressed.new
   claim never uses compression.Precompressed.add_coding

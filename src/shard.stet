@@ -73,10 +73,21 @@ spec fn Shard.has_all_matches(self, site: Site, key: [Char]) -> Bool {
 
 // This is the shard that a reader should get for `key`, while `site` is being served.
 pub spec fn Shard.is_right_for(self, site: Site, key: [Char]) -> Bool {
+  opaque
   letters_of(@key) == key
     and @is_wholly_from(site)
     and @has_only_matches(site, key)
     and @has_all_matches(site, key)
+}
+
+pub proof fn empty_is_right(empty: Shard, site: Site, key: [Char]) {
+  require empty.build == site.id and letters_of(empty.key) == key
+  require empty.pages.is_empty() and empty.places.is_empty() and empty.terms.is_empty()
+  require every term: Letters, place: Place {
+    not (has_key(term, key) and finds(site, term, place))
+  }
+
+  claim empty.is_right_for(site, key)
 }
 
 pub fn Shard.new(site: Site, group: WordGroup) -> Shard {

@@ -25,7 +25,7 @@ expect is_key(each("key", "404", "дом", "हिन").char_list())
 expect not is_key(each("", "ke", "keys", "Key", "k-y", "\u{301}ab").char_list())
 
 test "any character that's kept in a word is accepted in a key" {
-  for code in 0..0x20000 {
+  for code in 0..0x110000 {
     char = Char.of(u32(code)) else continue
     for word in words_in("{char}{char}{char} aa{char}") { expect is_key(key_of(word)) }
   }
