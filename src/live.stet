@@ -8,20 +8,28 @@ import server/saved_state
 import server/slots
 import ./build { Build }
 import ./site { Site }
-import ./state { database }
+import ./state { State, database }
 
 pub locked type LiveBuild { build: Frozen<Build> }
 
 pub locked port Live = LiveBuild { current, switch_to }
 
 pub fn LiveBuild.restore() -> LiveBuild {
+  claim last saved_state.Database<State>.state returned saved and saved.holds(result.build.site)
+
   LiveBuild { build: Frozen.of(Build(database.state().site())) }
 }
 
-pub fn LiveBuild.current(self) -> Frozen<Build> { @build }
+pub fn LiveBuild.current(self) -> Frozen<Build> {
+  claim identical(result, @build)
+
+  @build
+}
 
 // Returns the last build, so that it isn't freed while readers wait for the lock.
 pub fn LiveBuild.switch_to(edit self, take next: Frozen<Build>) -> Frozen<Build> {
+  claim identical(@build, old next)
+
   replace(edit @build, next)
 }
 
@@ -34,6 +42,20 @@ pub fn publish(job: SignedIn<Text>, uploaded: Site) -> Frozen<Build> {
   // Readers are only switched to this upload's build, and only once the store has saved a change.
   claim before Live.switch_to(served) {
     served.id == uploaded.id and saved_state.Database.change returned _
+  }
+
+  // That build is made from this upload, or is the one being served, whose pages hash alike.
+  claim before Live.switch_to(served) {
+    served.site == uploaded or (last Live.current returned last and identical(served, last))
+  }
+
+  // The change saves this upload, and nothing else.
+  claim before State.replace_site(_, saved) { saved == uploaded }
+  claim before Live.switch_to(_) { State.replace_site returned _ }
+
+  // An upload isn't acknowledged until readers get its build.
+  claim if succeeds {
+    last Live.switch_to(served) returned _ and identical(served, result)
   }
 
   // Uploads take turns. Otherwise one could be saved last while another is served, and each would
@@ -55,7 +77,7 @@ pub fn publish(job: SignedIn<Text>, uploaded: Site) -> Frozen<Build> {
 }
 
 fn build_within(uploaded: Site, max_bytes: Size) -> Frozen<Build> {
-  claim if succeeds { result.id == uploaded.id }
+  claim if succeeds { result.id == uploaded.id and result.site == uploaded }
 
   built = tasks.isolated(tasks.Limits { memory: max_bytes }, () => {
     cores.compute(() => Frozen.of(Build(uploaded)))

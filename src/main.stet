@@ -5,15 +5,31 @@ import cores
 import settings
 import system
 import server/auth
+import server/compression
 import server/config
 import server/http
 import server/members
 import server/saved_state
+import server/slots
 import ./accounts
+import ./build
 import ./live { Live, LiveBuild }
 import ./search
 import ./state { database }
 import ./uploads
+
+// No route saves pages or switches builds except by publishing, whose claims keep the two alike.
+claim never uses state.State.replace_site except [live.publish]
+claim never uses Live.switch_to except [live.publish]
+
+// Both happen in one turn, so that the upload that's saved last is the one that's served.
+claim before Live.switch_to(_) inside slots.run_when_free { saved_state.Database.change returned _ }
+
+// No route compresses anything, except by making a build.
+claim never uses compression.Precompressed.new except [build.Build.new]
+claim never uses compression.Precompressed.add_coding except [build.Build.new]
+claim never uses compression.gzip except [build.Build.new]
+claim never uses compression.compress_response except [build.Build.new]
 
 fn add_routes(edit router: http.Router<Text>) {
   accounts.add_routes(edit router)

@@ -32,6 +32,14 @@ pub fn add_routes(edit router: http.Router<Text>) {
 }
 
 fn upload(job: SignedIn<Text>, edit out: http.Stream, request: Request) {
+  // What's published is all that was read from the form.
+  claim before Site.new(by_path) { last read_pages returned pages and identical(by_path, pages) }
+  claim before live.publish(_, uploaded) {
+    any Site.new(_) returned made { uploaded == made }
+  }
+
+  claim before http.Stream.send(_, _) { live.publish returned _ }
+
   pages = read_pages(
     request.header("content-type"),
     Quota {},
@@ -51,6 +59,10 @@ fn read_pages(
   next_chunk: fn() -> List<u8>? fails error.Error,
   parse: fn(Str) -> Page fails error.Error,
 ) -> Map<Text, Page> {
+  claim if succeeds {
+    every path, _ in result { is_site_path(path) }
+  }
+
   var form = multipart.form(content_type, max_files: quota.pages)
   form.max_parts = quota.pages
 
