@@ -58,6 +58,10 @@ pub fn publish(job: SignedIn<Text>, uploaded: Site) -> Frozen<Build> {
     last Live.switch_to(served) returned _ and identical(served, result)
   }
 
+  publish_saving(uploaded, () => database.change(job, (state, _) => state.replace_site(uploaded)))
+}
+
+fn publish_saving(uploaded: Site, save: fn() fails error.Error) -> Frozen<Build> {
   // Uploads take turns. Otherwise one could be saved last while another is served, and each would
   // need its own memory.
   published = slots.run_when_free("publish", () => 1, forever, () => {
@@ -66,7 +70,7 @@ pub fn publish(job: SignedIn<Text>, uploaded: Site) -> Frozen<Build> {
 
     // A job that hangs up now mustn't leave its pages saved but not served.
     tasks.uncanceled(5m, () => {
-      database.change(job, (state, _) => state.replace_site(uploaded))
+      save()
       _ = Live.switch_to(next)
     })
 

@@ -9,3 +9,52 @@ test "a build may not take more memory than its quota" {
 
   expect build_within(uploaded, max_build_bytes).summary().shards == 1000
 }
+
+fn edition(name: Str) -> Site { Site(Map.of_pairs([(copy name, Page {})])) }
+
+port Saved {
+  add(id: Str)
+}
+
+// The ids of the sites that have been saved, in order.
+shared type FakeStore { ids: List<Text> = [] }
+
+FakeStore is Saved {
+  fn add(edit self, id: Str) { @ids.push(id) }
+}
+
+// This has no server and no disk, so that its runs are short enough to try many orders.
+test "however uploads race, a reader gets the saved sites in their order, and ends at the last"
+    with Saved = FakeStore {} {
+  first = edition("/first")
+  Saved.add(first.id)
+  with Live = LiveBuild { build: Frozen.of(Build(first)) } {
+    (_, seen) = simulate(
+      only: [],
+      () => tasks.all(
+        () => tasks.map(["/first", "/second", "/third"], name => {
+          uploaded = edition(name)
+          published = publish_saving(uploaded, () => {
+            _ = tasks.sleep(1ms)
+            Saved.add(uploaded.id)
+            _ = tasks.sleep(1ms)
+          })
+
+          expect published.id == uploaded.id
+        }),
+        () => List.filled_by(4, _ => {
+          _ = tasks.sleep(2ms)
+          copy Live.current().id
+        }),
+      ),
+    )
+
+    saved = Saved.ids
+    var reached = 0
+    for id in seen {
+      reached += saved[reached..].find(id) else panic("it's older, or unsaved")
+    }
+
+    expect saved.last() == Live.current().id
+  }
+}

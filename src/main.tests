@@ -1,4 +1,5 @@
 // These tests run the real server on a simulated network, disk and clock.
+import concurrency_check
 import gzip
 import json
 import multipart
@@ -336,6 +337,54 @@ test "while two uploads race, each shard that readers get is wholly from one bui
     power_loss()
     start([])
     expect fetch_edition("guide") == winner
+  })
+}
+
+type Edition = one | two | three
+type Step = send(Edition) | fetch_guide | fetch_setup
+
+// Returns the edition that the step uploaded or was sent.
+fn take_step(job: TestClient, step: Step) -> Text {
+  match step {
+    :send(edition) => {
+      expect upload_edition(job, edition.name).status() == 200
+      edition.name
+    }
+    :fetch_guide => fetch_edition("guide").0
+    :fetch_setup => fetch_edition("setup").0
+  }
+}
+
+type Steps = List<Step> where it.size <= 3
+
+// So once an upload is acknowledged, or anyone has seen its build, nobody gets an earlier one.
+test "callers that overlap see one site, which each upload replaces at one moment" (
+  callers: [Steps; 3],
+) {
+  with_server(() => {
+    job = build_job()
+    _ = upload_edition(job, "one")
+    set_disk_fault(:slow(20ms))
+    pace = concurrency_check.Timing { gaps: [0s, 0s, 0s, 30ms] }
+    var calls = simulate(only: [], () => tasks.map(callers, steps => {
+      steps.map(step => concurrency_check.call(step, pace, it => take_step(job, it)))
+    }))
+
+    // What's served at the end is also what was saved.
+    calls.push([concurrency_check.call(Step.fetch_guide, pace, it => take_step(job, it))])
+    power_loss()
+    start([])
+    calls.push([concurrency_check.call(Step.fetch_setup, pace, it => take_step(job, it))])
+
+    first: Text = "one"
+    expect concurrency_check.find_violation(
+      first,
+      concurrency_check.merge(calls),
+      (edit served, call) => {
+        if call.request is :send(edition) { served = edition.name }
+        call.result == served
+      },
+    ) is none
   })
 }
 
