@@ -32,8 +32,9 @@
 ## Other rules
 - A page that has a `<main>` or a `role="main"` is indexed only there and in its `<title>`. Scripts,
   styles, templates, frames, `<noscript>`, navigation and attributes such as `alt` are never indexed.
+- Blocks, line breaks, navigation, pictures, frames and inputs part words. Other markup doesn't.
 - A heading's anchor is its own `id`, or else the first inside it, or else the last before it with no
-  text between. `<a name>` counts as an `id`, and so does either on a permalink, whose sign isn't
+  indexed text between. `<a name>` counts as an `id`, and so does either on a permalink, whose sign isn't
   text. An id that the page has already used is passed over. A heading that's left with none belongs
   to the section above it, but still ranks as a heading.
 - An id is used once any earlier element has it, even one that isn't indexed. An id in navigation,

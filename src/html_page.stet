@@ -12,6 +12,7 @@ pub fn read_page(source: Str) -> Page {
     rest = content[at..]
     if rest[0] is :start(tag) {
       if is_left_out(tag) {
+        if is_navigation(tag) or is_embedded(tag.name) { reader.add_text(" ") }
         at += element_size(rest, tag)
         continue
       }
@@ -96,8 +97,16 @@ fn main_content(tokens: [Token]) -> [Token] {
 }
 
 fn is_left_out(tag: Tag) -> Bool {
-  tag.name is "script" | "style" | "template" | "title" | "nav" | "noscript" | "iframe"
-    or tag.get("role") == "navigation"
+  tag.name is "script" | "style" | "template" | "title" | "noscript"
+    or tag.name is "iframe" | "noframes" | "noembed"
+    or is_navigation(tag)
+}
+
+fn is_navigation(tag: Tag) -> Bool { tag.name == "nav" or tag.get("role") == "navigation" }
+
+// These show something other than the page's text, so the letters on either side aren't one word.
+fn is_embedded(name: Str) -> Bool {
+  name is "img" | "svg" | "video" | "audio" | "iframe" | "embed" | "object" | "input"
 }
 
 // Returns how many of `tokens` belong to the element that they begin with, whose start tag is
@@ -192,7 +201,7 @@ fn Reader.add(edit self, token: Token) {
 }
 
 fn Reader.start_element(edit self, tag: Tag) {
-  if appearance.separates_words(tag.name) or tag.foreign { @add_text(" ") }
+  if appearance.separates_words(tag.name) or is_embedded(tag.name) or tag.foreign { @add_text(" ") }
 
   anchor = anchor_of(tag)
   if is_heading(tag.name) {
@@ -210,7 +219,7 @@ fn Reader.add_text(edit self, text: Str) {
     heading.text.add(text)
   } else {
     @section.body.add(text)
-    if not text.is_blank() { @anchor_before = none }
+    if not unicode.trim(text).is_empty() { @anchor_before = none }
   }
 }
 

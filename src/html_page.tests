@@ -23,6 +23,7 @@ test "an anchor may be on a heading, inside it or just before it" {
     `<h2><a name="a"></a>Setup</h2>`,
     `<h2><span id="a">Setup</span></h2>`,
     `<a name="a"></a> <h2>Setup</h2>`,
+    `<a name="a">&nbsp;</a><h2>Setup</h2>`,
     `<div id="outer"><section id="a"> <h2>Setup<a href="#a">¶</a></h2>`,
     `<section id="outer"><h2 id="a"><span id="inner">Setup</span></h2>`,
     `<section id="outer"><h2><span id="a">Setup</span></h2>`,
@@ -60,6 +61,12 @@ test "blocks part words, and inline markup doesn't" {
     == ["# [] one two unbelievable end a b & c"]
 }
 
+test "a menu, a picture or a frame parts the words on either side of it" {
+  between =
+    each("<nav>menu</nav>", "<b role=navigation>menu</b>", "<img>", "<svg/>", "<iframe></iframe>")
+  expect outline("one{between}two") == ["# [] one two"]
+}
+
 test "code, styles, comments and menus are left out" {
   hidden = each(
     "<script>if (a < b) hidden()</script>",
@@ -69,6 +76,8 @@ test "code, styles, comments and menus are left out" {
     `<div role="navigation"><div>hidden</div>hidden</div>`,
     "<template><p>hidden</p></template>",
     "<svg><title>hidden</title><style/></svg>",
+    "<noframes><p>hidden</p></noframes>",
+    "<noembed><p>hidden</p></noembed>",
   )
   page = read_page("<p>one {hidden} two")
   expect page == Page { sections: [Section { body: "one two" }] }

@@ -1,0 +1,219 @@
+// Draws pages as trees, and works out from each tree what a reader sees. The code under test gets
+// only the HTML.
+import random
+import ./html_page
+import ./words
+
+// Letters as HTML writes them, and as a reader would type them.
+table Letters | html: Str     | typed: Str {
+  plain       | "doc"         | "doc"
+  capitals    | "API"         | "api"
+  digit       | "7"           | "7"
+  entity      | "&Eacute;t"   | "ét"
+  combining   | "cafe\u{301}" | "café"
+  hyphenated  | "in&shy;dex"  | "index"
+  cyrillic    | "Дом"         | "дом"
+}
+
+table Gap  | html: Str          | is_text: Bool {
+  space    | " "                | false
+  newline  | "\n"               | false
+  nbsp     | "&nbsp;"           | false
+  line     | "<br>"             | false
+  picture  | `<img alt="left">` | false
+  icon     | "<svg></svg>"      | false
+  dash     | "-"                | true
+  and_sign | "&amp;"            | true
+}
+
+// What becomes of an element's contents. Those that are `unseen` or `framed` are no part of the
+// page.
+type Contents = indexed | navigation | unseen | framed
+
+table Kind   | element: Str | role: Str    | is_block: Bool | contents: Contents {
+  heading    | "h2"         | "none"       | true           | :indexed
+  subheading | "h3"         | "none"       | true           | :indexed
+  link       | "a"          | "link"       | false          | :indexed
+  span       | "span"       | "none"       | false          | :indexed
+  paragraph  | "p"          | "none"       | true           | :indexed
+  div        | "div"        | "none"       | true           | :indexed
+  section    | "section"    | "region"     | true           | :indexed
+  nav        | "nav"        | "none"       | true           | :navigation
+  div_menu   | "div"        | "navigation" | true           | :navigation
+  span_menu  | "span"       | "navigation" | false          | :navigation
+  line_menu  | "p"          | "navigation" | true           | :navigation
+  template   | "template"   | "none"       | false          | :unseen
+  noscript   | "noscript"   | "none"       | false          | :unseen
+  noframes   | "noframes"   | "none"       | false          | :unseen
+  script     | "script"     | "none"       | false          | :unseen
+  style      | "style"      | "none"       | false          | :unseen
+  frame      | "iframe"     | "none"       | false          | :framed
+}
+
+fn Kind.is_heading(self) -> Bool { self is :heading | :subheading }
+
+type Id = a | b | c | d | e | f  // With so few, a page often repeats one.
+
+// Only a link's `name` is an anchor, though any element may have one.
+data Element { kind: Kind, id: Id?, name: Id?, children: List<Node> }
+
+type Node = letters(Letters) | gap(Gap) | comment | permalink(Id?) | element(Element)
+
+// Whether a browser would leave such an element inside all of these.
+fn Kind.fits_in(self, around: [Kind]) -> Bool {
+  around.all(outer => {
+    not (outer.element == "p" and @is_block)
+      and not (outer.is_heading() and @is_heading())
+      and not (outer.element == @element and @element is not "div" | "span" | "section" | "nav")
+  })
+}
+
+fn pick<T: Copy>(edit rng: random.Rng, choices: [T]) -> T { copy choices[rng.below(choices.size)] }
+
+fn draw_id(edit rng: random.Rng) -> Id? {
+  if rng.below(3) == 0 { pick(edit rng, Id.all) } else { none }
+}
+
+fn draw_nodes(edit rng: random.Rng, around: [Kind]) -> List<Node> {
+  List.filled_by(rng.below(max(7 - around.size * 2, 3)), _ => match rng.below(12) {
+    0..=3 => :letters(pick(edit rng, Letters.all))
+    4 => :gap(pick(edit rng, Gap.all))
+    5 if not around.has(:link) => :permalink(draw_id(edit rng))
+    6..=11 if around.size < 5 => :element(draw_element(edit rng, around))
+    else => :comment
+  })
+}
+
+fn draw_element(edit rng: random.Rng, around: [Kind]) -> Element {
+  // The first few are drawn more often, so that many pages have several sections.
+  choices = Kind.all.filter(it => it.fits_in(around))
+  kind = pick(edit rng, choices.first_items(pick(edit rng, [4, 100])))
+  (id, name) = (draw_id(edit rng), draw_id(edit rng))
+  Element { kind, id, name, children: draw_nodes(edit rng, around + [kind]) }
+}
+
+fn attribute(name: Str, id: Id?) -> Text {
+  if id is some(it) { " {name}={it.name}" } else { "" }
+}
+
+fn html_of(nodes: [Node]) -> Text {
+  nodes
+    .map(node => match node {
+      :letters(it) => copy it.html
+      :gap(it) => copy it.html
+      :comment => "<!-- left -->"
+      :permalink(id) => "<a href=#top{attribute("id", id)}>¶</a>"
+      :element(it) => it.html()
+    })
+    .join("")
+}
+
+fn Element.html(self) -> Text {
+  attributes = "role={@kind.role}{attribute("id", @id)}{attribute("name", @name)}"
+  "<{@kind.element} {attributes}>{html_of(@children)}</{@kind.element}>"
+}
+
+// What a reader meets on the way down the indexed part of a page. An anchor is only met at its
+// first use.
+type Sight = letters(Letters) | gap | punctuation | anchor(Id) | heading(List<Sight>)
+
+// Adds the anchors that `nodes` use to `used`.
+fn sights_of(nodes: [Node], edit used: Set<Id>) -> List<Sight> {
+  var sights = List<Sight>()
+  for node in nodes {
+    match node {
+      :letters(it) => sights.push(:letters(it))
+      :gap(it) => sights.push(if it.is_text { :punctuation } else { :gap })
+      :comment => {}
+      :permalink(id) => if id is some(it) and used.add(it) { sights.push(:anchor(it)) }
+      :element(it) => sights.append(it.sights(edit used))
+    }
+  }
+
+  sights
+}
+
+fn Element.sights(self, edit used: Set<Id>) -> List<Sight> {
+  carried = [@id, if @kind is :link { @name } else { none }].filter_map(id => id)
+  first_uses = carried.filter(id => used.add(id))
+  if @kind.contents is :unseen { return [] }
+  if @kind.contents is :framed { return [:gap] }
+
+  inside = first_uses.first_items(1).map(id => Sight.anchor(id)) + sights_of(@children, edit used)
+  if @kind.contents is :navigation {
+    [:gap]
+  } else if @kind.is_heading() {
+    [:heading(inside)]
+  } else if @kind.is_block {
+    [Sight.gap] + inside + [Sight.gap]
+  } else {
+    inside
+  }
+}
+
+// A section's anchor, the words of each of its headings, and those of its body.
+data Listing { anchor: Text = "", headings: List<List<Text>> = [], body: List<Text> = [] }
+
+fn words_seen(sights: [Sight]) -> List<Text> {
+  written = sights.map(sight => match sight {
+    :letters(it) => copy it.typed
+    :anchor(_) => ""
+    :gap | :punctuation | :heading(_) => " "
+  })
+
+  written.join("").words().filter(word => word.char_count() >= 3).map(word => copy word)
+}
+
+fn anchors_in(sights: [Sight]) -> List<Id> {
+  sights.filter_map(sight => if sight is :anchor(id) { id } else { none })
+}
+
+fn expected_listings(sights: [Sight]) -> List<Listing> {
+  var listings = List<Listing>(), listing = Listing {}, start = 0
+  for at, sight in sights {
+    :heading(inside) = sight else continue
+    last_text = sights[..at].find_last_where(it => it is not :gap | :anchor(_)) else -1
+    if (anchors_in(inside).first() else anchors_in(sights[last_text + 1..at]).last()) is some(id) {
+      listings.push(Listing { ..listing, body: words_seen(sights[start..at]) })
+      (listing, start) = (Listing { anchor: id.name }, at)
+    }
+
+    listing.headings.push(words_seen(inside))
+  }
+
+  listings + [Listing { ..listing, body: words_seen(sights[start..]) }]
+}
+
+fn words_indexed(text: Str) -> List<Text> { words.words_in(text).map(word => words.text_of(word)) }
+
+fn listings_of(source: Str) -> List<Listing> {
+  html_page.read_page(source).sections.map(section => Listing {
+    anchor: section.anchor,
+    headings: section.headings.map(heading => words_indexed(heading)),
+    body: words_indexed(section.body),
+  })
+}
+
+// Returns a page's HTML, and what should be indexed of it. Some pages mark their main content.
+fn draw_page(edit rng: random.Rng) -> (Text, List<Listing>) {
+  var used = Set<Id>()
+  content = draw_nodes(edit rng, []) + draw_nodes(edit rng, [])
+  if rng.below(3) > 0 {
+    return (html_of(content), expected_listings(sights_of(content, edit used)))
+  }
+
+  (above, id, below) = (draw_nodes(edit rng, []), draw_id(edit rng), draw_nodes(edit rng, []))
+  _ = sights_of(above + [Node.permalink(id)], edit used)
+  source = "{html_of(above)}<main{attribute("id", id)}>{html_of(content)}</main>{html_of(below)}"
+  (source, expected_listings(sights_of(content, edit used)))
+}
+
+test "just the words that a reader sees are indexed, each whole and under its own anchor" (
+  seed: Int,
+) {
+  var rng = random.new(seed)
+  for _ in 0..20 {
+    (source, expected) = draw_page(edit rng)
+    expect (source, listings_of(source)) == (source, expected)
+  }
+}
