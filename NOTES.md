@@ -32,6 +32,8 @@
 ## Other rules
 - A page that has a `<main>` or a `role="main"` is indexed only there and in its `<title>`. Scripts,
   styles, templates, frames, `<noscript>`, navigation and attributes such as `alt` are never indexed.
+- An element that isn't closed ends where a browser would end it: with its parent, or at the next
+  block, list item or cell. An end tag that a browser would ignore is ignored.
 - Blocks, line breaks, navigation, pictures, frames and inputs part words. Other markup doesn't.
 - A heading's anchor is its own `id`, or else the first inside it, or else the last before it with no
   indexed text between. `<a name>` counts as an `id`, and so does either on a permalink, whose sign isn't

@@ -55,7 +55,7 @@ fn Kind.is_heading(self) -> Bool { self is :heading | :subheading }
 type Id = a | b | c | d | e | f  // With so few, a page often repeats one.
 
 // Only a link's `name` is an anchor, though any element may have one.
-data Element { kind: Kind, id: Id?, name: Id?, children: List<Node> }
+data Element { kind: Kind, id: Id?, name: Id?, children: List<Node>, is_left_open: Bool }
 
 type Node = letters(Letters) | gap(Gap) | comment | permalink(Id?) | element(Element)
 
@@ -89,28 +89,51 @@ fn draw_element(edit rng: random.Rng, around: [Kind]) -> Element {
   choices = Kind.all.filter(it => it.fits_in(around))
   kind = pick(edit rng, choices.first_items(pick(edit rng, [4, 100])))
   (id, name) = (draw_id(edit rng), draw_id(edit rng))
-  Element { kind, id, name, children: draw_nodes(edit rng, around + [kind]) }
+  children = draw_nodes(edit rng, around + [kind])
+  Element { kind, id, name, children, is_left_open: rng.below(2) == 0 }
 }
 
 fn attribute(name: Str, id: Id?) -> Text {
   if id is some(it) { " {name}={it.name}" } else { "" }
 }
 
-fn html_of(nodes: [Node]) -> Text {
-  nodes
-    .map(node => match node {
+// What's written next after some markup.
+type Next = start_tag(Kind) | parents_end(Kind) | end_of_main | end_of_page | other
+
+// Whether a browser would end this element at `next`, so that its own end tag can be left out.
+fn Kind.is_ended_by(self, next: Next) -> Bool {
+  if self is :link or @contents is :unseen | :framed { return false }
+  match next {
+    :start_tag(sibling) => @element == "p" and sibling.is_block
+    :parents_end(parent) => {
+      is_alike = parent.element == @element or (parent.is_heading() and @is_heading())
+      not is_alike and (parent.is_block or parent.contents is :unseen | :framed or not @is_block)
+    }
+    :end_of_main | :end_of_page => true
+    :other => false
+  }
+}
+
+fn html_of(nodes: [Node], after: Next) -> Text {
+  List
+    .filled_by(nodes.size, at => match nodes[at] {
       :letters(it) => copy it.html
       :gap(it) => copy it.html
       :comment => "<!-- left -->"
       :permalink(id) => "<a href=#top{attribute("id", id)}>¶</a>"
-      :element(it) => it.html()
+      :element(it) => it.html(match nodes.get(at + 1) {
+        none => after
+        some(:element(sibling)) => :start_tag(sibling.kind)
+        some(_) => :other
+      })
     })
     .join("")
 }
 
-fn Element.html(self) -> Text {
-  attributes = "role={@kind.role}{attribute("id", @id)}{attribute("name", @name)}"
-  "<{@kind.element} {attributes}>{html_of(@children)}</{@kind.element}>"
+fn Element.html(self, next: Next) -> Text {
+  start = "<{@kind.element} role={@kind.role}{attribute("id", @id)}{attribute("name", @name)}>"
+  if @is_left_open and @kind.is_ended_by(next) { return start + html_of(@children, next) }
+  "{start}{html_of(@children, :parents_end(@kind))}</{@kind.element}>"
 }
 
 // What a reader meets on the way down the indexed part of a page. An anchor is only met at its
@@ -199,12 +222,13 @@ fn draw_page(edit rng: random.Rng) -> (Text, List<Listing>) {
   var used = Set<Id>()
   content = draw_nodes(edit rng, []) + draw_nodes(edit rng, [])
   if rng.below(3) > 0 {
-    return (html_of(content), expected_listings(sights_of(content, edit used)))
+    return (html_of(content, :end_of_page), expected_listings(sights_of(content, edit used)))
   }
 
   (above, id, below) = (draw_nodes(edit rng, []), draw_id(edit rng), draw_nodes(edit rng, []))
   _ = sights_of(above + [Node.permalink(id)], edit used)
-  source = "{html_of(above)}<main{attribute("id", id)}>{html_of(content)}</main>{html_of(below)}"
+  main = "<main{attribute("id", id)}>{html_of(content, :end_of_main)}</main>"
+  source = html_of(above, :other) + main + html_of(below, :end_of_page)
   (source, expected_listings(sights_of(content, edit used)))
 }
 

@@ -2,6 +2,7 @@
 import html { Tag, Token }
 import unicode
 import html/appearance
+import ./html_nesting { is_heading }
 import ./page { Page, Section }
 
 pub fn read_page(source: Str) -> Page {
@@ -36,23 +37,22 @@ pub fn read_page(source: Str) -> Page {
 // Returns the tokens that are part of the page, with each anchor only at its first use. A link
 // leads there whether or not that element is indexed, so this comes before anything is left out.
 fn page_tokens(source: Str) -> List<Token> {
-  var tokens = List<Token>(), used = Set<Text>(), inert_name = "", inert_depth = 0
-  var tokenizer = html.tokenizer(source)
-  loop {
-    var token = tokenizer.next() else return tokens
-    if inert_depth > 0 {
-      inert_depth += depth_change(token, inert_name)
-      if inert_depth > 0 { continue }
-    } else if edit token is :start(tag) {
-      drop_used_anchors(edit tag, edit used)
-      if is_inert(tag) {
-        inert_name = tag.name
-        inert_depth = 1
-      }
+  var tokens = html_nesting.nested_tokens(source), used = Set<Text>(), at = 0
+  while at < tokens.size {
+    if edit tokens[at] is :start(tag) { drop_used_anchors(edit tag, edit used) }
+    if tokens[at] is :start(tag) and is_inert(tag) {
+      size = element_size(tokens[at..], tag)
+      blank(edit tokens[at + 1..at + size - 1])
     }
 
-    tokens.push(token)
+    at += 1
   }
+
+  tokens
+}
+
+fn blank(edit tokens: [Token]) {
+  for edit token in tokens { token = :comment("") }
 }
 
 // Returns whether what's inside this element is no part of the page.
@@ -112,7 +112,7 @@ fn is_embedded(name: Str) -> Bool {
 // Returns how many of `tokens` belong to the element that they begin with, whose start tag is
 // `tag`.
 fn element_size(tokens: [Token], tag: Tag) -> Int {
-  if html.is_void(tag.name) or (tag.foreign and tag.is_self_closing) { return 1 }
+  if html.is_void(tag.name) { return 1 }
   var depth = 0
   for at, token in tokens {
     depth += depth_change(token, tag.name)
@@ -166,8 +166,6 @@ fn is_sign(text: Str) -> Bool {
     char is '¶' | '#' | '§' | '🔗' | '\u{200b}' or unicode.category(char) is :private_use
   })
 }
-
-fn is_heading(name: Str) -> Bool { name is "h1" | "h2" | "h3" | "h4" | "h5" | "h6" }
 
 // Returns what a link's fragment would have to be to lead to this element.
 fn anchor_of(tag: Tag) -> Text? {

@@ -89,6 +89,21 @@ test "only the main content is read, where a page marks it" {
     == ["# [] Text here"]
 }
 
+test "a menu that's left open doesn't hide what comes after it" {
+  source = each(
+    "<div><nav>menu</div>text",
+    "<ul><li role=navigation>menu<li>text</ul>",
+    "<p role=navigation>menu<p>text",
+    "<svg role=navigation />text",
+  )
+  expect outline(source) == ["# [] text"]
+}
+
+test "a heading or main content that's left open doesn't take what comes after it" {
+  expect outline("<div><h2>Setup</div>text <span id=a>more") == ["# [Setup] text more"]
+  expect outline("<div><main>text</div><footer>Legal</footer>") == ["# [] text"]
+}
+
 const fragments: List<Text> = [
   `<h2 id="a">`,
   `<h3 id="b">`,

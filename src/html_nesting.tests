@@ -1,0 +1,63 @@
+fn written(source: Str) -> Text {
+  nested_tokens(source)
+    .map(token => match token {
+      :start(tag) => "<{tag.name}>"
+      :end(name) => "</{name}>"
+      :text(text) => copy text
+      :comment(_) => ""
+    })
+    .join("")
+}
+
+test written {
+  // An element ends with its parent, or with the page.
+  "<div><nav>a</div>b"                => "<div><nav>a</nav></div>b"
+  "<main><h2><b>a"                    => "<main><h2><b>a</b></h2></main>"
+  "<h2>a</h3>b"                       => "<h2>a</h2>b"
+  "<svg><g/><title>a</svg><svg/>b"    => "<svg><g></g><title>a</title></svg><svg></svg>b"
+
+  // Some end at a sibling, but not at an element inside a list or a table of their own.
+  "<p>a<b>b<hr>c"                     => "<p>a<b>b</b></p><hr>c"
+  "<p><button><div>a"                 => "<p><button><div>a</div></button></p>"
+  "<li><div>a<li>b<ul><li>c"          => "<li><div>a</div></li><li>b<ul><li>c</li></ul></li>"
+  "<dt>a<dd>b<dt>c"                   => "<dt>a</dt><dd>b</dd><dt>c</dt>"
+  "<table><td><nav>a<th>b<tr>"        => "<table><td><nav>a</nav></td><th>b</th><tr></tr></table>"
+  "<table><thead><tr><tbody>"         => "<table><thead><tr></tr></thead><tbody></tbody></table>"
+  "<table><td><table><td>a"           => "<table><td><table><td>a</td></table></td></table>"
+
+  // An end tag is ignored if nothing's open for it, or something firmer is in the way.
+  "a</div>b</p>c</br>d"               => "ab c d"
+  "<b><nav>a</b>b</nav>"              => "<b><nav>ab</nav></b>"
+  "<li><ul></li>a"                    => "<li><ul>a</ul></li>"
+  "<div><table></div>a"               => "<div><table>a</table></div>"
+  "<div><td></div>a"                  => "<div><td></td></div>a"
+  "<div><template></div>a</template>" => "<div><template>a</template></div>"
+  "<body><nav></body>a"               => "<body><nav></body>a</nav>"
+
+  // A link's tags stay as they are.
+  "<p><a>a</p>b</a>"                  => "<p><a>a</p>b</a>"
+  "<a><h2>a</a>b</h2>"                => "<a><h2>a</a>b</h2>"
+}
+
+type Name = div | p | span | h2 | h3 | li | ul | td | tr | table | template | svg | title | hr
+
+type Markup = start(Name) | self_closing(Name) | end(Name) | text
+
+test "any tags come out properly nested, with all of the text" (drawn: List<Markup>) {
+  source = drawn
+    .map(markup => match markup {
+      :start(it) => "<{it.name}>"
+      :self_closing(it) => "<{it.name}/>"
+      :end(it) => "</{it.name}>"
+      :text => "x"
+    })
+    .join("")
+
+  var open = List<Text>()
+  for token in nested_tokens(source) {
+    if token is :start(tag) and tag.name != "hr" { open.push(tag.name) }
+    if token is :end(name) { expect open.pop() == name }
+  }
+
+  expect open.is_empty() and written(source).count("x") == drawn.count(it => it is :text)
+}
