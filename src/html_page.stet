@@ -1,72 +1,81 @@
 // Reads a page's title, headings and text from its HTML.
 import html { Tag, Token }
 import unicode
-import html/appearance
 import ./html_nesting { is_heading }
+import ./html_sections { first_uses, is_embedded, is_first_use, is_section_at, sections_of, tidy }
 import ./page { Page, Section }
 
-pub fn read_page(source: Str) -> Page {
-  tokens = page_tokens(source)
-  content = main_content(tokens)
-  var reader = Reader {}, at = 0, sign_at: Int? = none
-  while at < content.size {
-    rest = content[at..]
-    if rest[0] is :start(tag) {
-      if is_left_out(tag) {
-        if is_navigation(tag) or is_embedded(tag.name) { reader.add_text(" ") }
-        at += element_size(rest, tag)
-        continue
-      }
-
-      if find_permalink_sign(rest, tag) is some(offset) { sign_at = at + offset }
-    }
-
-    // Only a permalink's sign is skipped, since its markup may have the heading's anchor.
-    if sign_at == at and rest[0] is :text(text) {
-      reader.add_text(text.replace(unicode.trim(text), ""))
-    } else {
-      reader.add(rest[0])
-    }
-
-    at += 1
+spec fn has_own_anchor(section: Section, tokens: [Token]) -> Bool {
+  any at: Size, start: Size {
+    is_first_use(tokens, at, section.anchor) and is_section_at(section, indexed(tokens), at, start)
   }
-
-  Page { title: title_of(tokens), sections: reader.finish() }
 }
 
-// Returns the tokens that are part of the page, with each anchor only at its first use. A link
-// leads there whether or not that element is indexed, so this comes before anything is left out.
+pub fn read_page(source: Str) -> Page {
+  // An anchor is the top of the page, or else its first use is at its section's heading.
+  claim result.sections.first()?.anchor == ""
+  claim every i in 1..result.sections.size {
+    has_own_anchor(result.sections[i], page_tokens(source))
+  }
+
+  // A link leads to an anchor's first use whether or not that's indexed, so those are found first.
+  tokens = page_tokens(source)
+  (title, anchors) = (title_of(tokens), first_uses(tokens))
+  Page { title, sections: sections_of(indexed(tokens), anchors) }
+}
+
+// Returns the page's tokens, with blanks for those that are no part of it.
 fn page_tokens(source: Str) -> List<Token> {
-  var tokens = html_nesting.nested_tokens(source), used = Set<Text>(), at = 0
-  while at < tokens.size {
-    if edit tokens[at] is :start(tag) { drop_used_anchors(edit tag, edit used) }
+  var tokens = html_nesting.nested_tokens(source)
+  for at in 0..tokens.size {
     if tokens[at] is :start(tag) and is_inert(tag) {
       size = element_size(tokens[at..], tag)
       blank(edit tokens[at + 1..at + size - 1])
     }
+  }
 
-    at += 1
+  tokens
+}
+
+// Blanks what isn't indexed. Each of the other tokens keeps its position.
+fn indexed(take page: List<Token>) -> List<Token> {
+  claim result.size == (old page).size
+  claim every at, token in result { token is not :start(_) or token == (old page)[at] }
+
+  var tokens = page
+  (start, end) = main_content(tokens)
+  blank(edit tokens[..start])
+  blank(edit tokens[end..])
+
+  for at in start..end {
+    invariant tokens.size == (old page).size
+    invariant every i, token in tokens { token is not :start(_) or token == (old page)[i] }
+
+    :start(tag) = tokens[at] else continue
+    if is_left_out(tag) {
+      (size, parts_words) =
+        (element_size(tokens[at..end], tag), is_navigation(tag) or is_embedded(tag.name))
+      blank(edit tokens[at..at + size])
+      if parts_words { tokens[at] = :text(" ") }
+    } else if find_permalink_sign(tokens[at..end], tag) is some(offset)
+        and tokens[at + offset] is :text(text) {
+      // Only the sign goes, since a permalink's markup may have the heading's anchor.
+      tokens[at + offset] = :text(text.replace(unicode.trim(text), ""))
+    }
   }
 
   tokens
 }
 
 fn blank(edit tokens: [Token]) {
+  claim every token in tokens { token is :comment(_) }
+
   for edit token in tokens { token = :comment("") }
 }
 
 // Returns whether what's inside this element is no part of the page.
 fn is_inert(tag: Tag) -> Bool {
   tag.name is "template" | "noscript" | "iframe" and not tag.foreign
-}
-
-// Adds the tag's anchors to `used`, and removes from the tag any that's empty or was there already.
-fn drop_used_anchors(edit tag: Tag, edit used: Set<Text>) {
-  is_link = tag.name == "a"
-  tag.attributes.retain(((name, value)) => {
-    is_anchor = name == "id" or (name == "name" and is_link)
-    not is_anchor or (not value.is_empty() and used.add(value))
-  })
 }
 
 fn title_of(tokens: [Token]) -> Text {
@@ -85,15 +94,15 @@ fn title_of(tokens: [Token]) -> Text {
 }
 
 // A page that marks its main content is read only there, so that the menus and footers that every
-// page repeats don't match.
-fn main_content(tokens: [Token]) -> [Token] {
+// page repeats don't match. Returns where it starts and ends.
+fn main_content(tokens: [Token]) -> (Int, Int) {
   for at, token in tokens {
     if token is :start(tag) and (tag.name == "main" or tag.get("role") == "main") {
-      return tokens[at + 1..at + element_size(tokens[at..], tag)]
+      return (at + 1, at + element_size(tokens[at..], tag))
     }
   }
 
-  tokens
+  (0, tokens.size)
 }
 
 fn is_left_out(tag: Tag) -> Bool {
@@ -103,11 +112,6 @@ fn is_left_out(tag: Tag) -> Bool {
 }
 
 fn is_navigation(tag: Tag) -> Bool { tag.name == "nav" or tag.get("role") == "navigation" }
-
-// These show something other than the page's text, so the letters on either side aren't one word.
-fn is_embedded(name: Str) -> Bool {
-  name is "img" | "svg" | "video" | "audio" | "iframe" | "embed" | "object" | "input"
-}
 
 // Returns how many of `tokens` belong to the element that they begin with, whose start tag is
 // `tag`.
@@ -165,80 +169,4 @@ fn is_sign(text: Str) -> Bool {
   text.char_count() == 1 and text.chars.all(char => {
     char is '¶' | '#' | '§' | '🔗' | '\u{200b}' or unicode.category(char) is :private_use
   })
-}
-
-// Returns what a link's fragment would have to be to lead to this element.
-fn anchor_of(tag: Tag) -> Text? {
-  copy try (tag.get("id") else if tag.name == "a" { tag.get("name") } else { none })
-}
-
-// Leaves one space between words, and none at the ends.
-fn tidy(text: Str) -> Text { unicode.words(text).join(" ") }
-
-// A heading whose end hasn't been reached. Its anchor is its own, or else the first one inside it,
-// or else `anchor_before`.
-data OpenHeading { anchor: Text?, anchor_before: Text?, text: Text = "" }
-
-type Reader {
-  finished: List<Section> = [],
-  section: Section = Section {},
-  heading: OpenHeading? = none,
-  anchor_before: Text? = none,  // the last one since any text, as in <section id="setup"><h2>
-}
-
-fn Reader.add(edit self, token: Token) {
-  match token {
-    :start(tag) => @start_element(tag)
-    :end(name) => {
-      if is_heading(name) { @end_heading() }
-      if appearance.separates_words(name) { @add_text(" ") }
-    }
-    :text(text) => @add_text(text)
-    :comment(_) => {}
-  }
-}
-
-fn Reader.start_element(edit self, tag: Tag) {
-  if appearance.separates_words(tag.name) or is_embedded(tag.name) or tag.foreign { @add_text(" ") }
-
-  anchor = anchor_of(tag)
-  if is_heading(tag.name) {
-    @end_heading()
-    @heading = OpenHeading { anchor, anchor_before: @anchor_before.take() }
-  } else if edit @heading is some(heading) {
-    if heading.anchor is none { heading.anchor = anchor }
-  } else if anchor is not none {
-    @anchor_before = anchor
-  }
-}
-
-fn Reader.add_text(edit self, text: Str) {
-  if edit @heading is some(heading) {
-    heading.text.add(text)
-  } else {
-    @section.body.add(text)
-    if not unicode.trim(text).is_empty() { @anchor_before = none }
-  }
-}
-
-fn Reader.end_heading(edit self) {
-  heading = @heading.take() else return
-  if (heading.anchor else heading.anchor_before) is some(anchor) {
-    @end_section()
-    @section.anchor = anchor
-  }
-
-  @section.headings.push(tidy(heading.text))
-}
-
-fn Reader.end_section(edit self) {
-  section = replace(edit @section, Section {})
-  @finished.push(Section { ..section, body: tidy(section.body) })
-}
-
-// The first section is always the top of the page, even if that has no text.
-fn Reader.finish(edit self) -> List<Section> {
-  @end_heading()
-  @end_section()
-  replace(edit @finished, [])
 }

@@ -45,6 +45,10 @@ test "a link uses both its id and its name" {
   expect outline("<p id=a>Hello<h2>{link}Setup</a></h2>") == ["# [] Hello", "#b [Setup]"]
 }
 
+test "the name of a link in a picture isn't an anchor, as in a browser" {
+  expect outline("<svg><a name=a></a></svg><h2>Setup</h2>") == ["# [Setup]"]
+}
+
 test "a title or main content that's no part of the page isn't taken for the page's" {
   name = each("template", "noscript", "iframe")
   inert = "<{name}><title>Other</title><main><h2 id=a>Other</h2></main></{name}>"

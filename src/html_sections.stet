@@ -1,0 +1,182 @@
+// Divides a page's text at the headings that can be linked to.
+import html { Token }
+import unicode
+import html/appearance
+import ./html_nesting { is_heading }
+import ./page { Section }
+
+// A link to `anchor` could lead to this token's element.
+spec fn uses(token: Token, anchor: Str) -> Bool {
+  token is :start(tag)
+    and not anchor.is_empty()
+    and (tag.get("id") == anchor
+      or (tag.name == "a" and not tag.foreign and tag.get("name") == anchor))
+}
+
+pub spec fn is_first_use(tokens: [Token], at: Int, anchor: Str) -> Bool {
+  0 <= at < tokens.size
+    and uses(tokens[at], anchor)
+    and every earlier in 0..at { not uses(tokens[earlier], anchor) }
+}
+
+// The anchor that leads to an element, by the position of its start tag.
+pub type Anchors = Map<Size, Text>
+
+pub fn first_uses(tokens: [Token]) -> Anchors {
+  claim every at, anchor in result { is_first_use(tokens, at, anchor) }
+  claim every at: Size, anchor: Text {
+    if is_first_use(tokens, at, anchor) { result.has(at) }
+  }
+
+  var anchors = Anchors(), used = Set<Text>()
+  for at, token in tokens {
+    invariant every anchor: Text {
+      used.has(anchor) == any earlier in 0..at { uses(tokens[earlier], anchor) }
+    }
+
+    invariant every done, anchor in anchors { is_first_use(tokens, done, anchor) }
+    invariant every done: Size, anchor: Text {
+      if done < at and is_first_use(tokens, done, anchor) { anchors.has(done) }
+    }
+
+    :start(tag) = token else continue
+    if tag.get("id") is some(id) and not id.is_empty() and used.add(id) { anchors[at] = id }
+
+    if tag.name == "a" and not tag.foreign and tag.get("name") is some(name) {
+      if not name.is_empty() and used.add(name) and not anchors.has(at) { anchors[at] = name }
+    }
+  }
+
+  anchors
+}
+
+// The element at `at` is the heading that starts at `start`, or is inside it, or is before it with
+// no text between.
+pub spec fn is_at_heading(content: [Token], at: Int, start: Int) -> Bool {
+  0 <= at < content.size
+    and content[at] is :start(_)
+    and 0 <= start < content.size
+    and starts_heading(content[start])
+    and (every i in start + 1..at + 1 { not is_heading_tag(content[i]) })
+    and every i in at..start { not is_heading_tag(content[i]) and not has_text(content[i]) }
+}
+
+// The section shows the heading that starts at `start`, and the element at `at` is at that heading.
+pub spec fn is_section_at(section: Section, content: [Token], at: Size, start: Size) -> Bool {
+  is_at_heading(content, at, start) and section.headings.first() == heading_text(content, start)
+}
+
+// The first section is always the top of the page, even if that has no text.
+pub fn sections_of(content: [Token], anchors: Anchors) -> List<Section> {
+  claim result.first()?.anchor == ""
+  claim every i in 1..result.size {
+    any at: Size, start: Size {
+      anchors.get(at) == result[i].anchor and is_section_at(result[i], content, at, start)
+    }
+  }
+
+  // A heading that has an anchor of its own gets a section with it.
+  claim every at in 0..content.size {
+    if starts_heading(content[at]) and anchors.get(at) is some(own) {
+      result.any(it => it.anchor == own)
+    }
+  }
+
+  var sections: List<Section> = [Section {}], done = 0
+  while done < content.size {
+    invariant sections.first()?.anchor == ""
+    invariant every i in 1..sections.size {
+      any at: Size, start: Size {
+        anchors.get(at) == sections[i].anchor and is_section_at(sections[i], content, at, start)
+      }
+    }
+
+    invariant done <= content.size and every at in 0..done {
+      if starts_heading(content[at]) and anchors.get(at) is some(own) {
+        sections.any(it => it.anchor == own)
+      }
+    }
+
+    start = done + (content[done..].find_where(it => starts_heading(it)) else content.size - done)
+    sections[sections.size - 1].body.add(text_in(content[done..start]))
+    if start == content.size { break }
+
+    heading = heading_text(content, start)
+    if find_anchor(content, anchors, done, start) is some(at) {
+      sections.push(Section { anchor: anchors[at], headings: [heading] })
+      prove is_section_at(sections[sections.size - 1], content, at, start)
+    } else {
+      sections[sections.size - 1].headings.push(heading)
+    }
+
+    done = heading_end(content, start)
+  }
+
+  sections.map(it => Section { ..it, body: tidy(it.body) })
+}
+
+// A heading's anchor is its own, or else the first inside it, or else the last before it with no
+// text between. What's before `done` belongs to the heading above.
+fn find_anchor(content: [Token], anchors: Anchors, done: Size, start: Size) -> Size? {
+  proved require done <= start < content.size and starts_heading(content[start])
+  claim if result is some(at) { anchors.has(at) and is_at_heading(content, at, start) }
+  claim if anchors.has(start) { result == start }
+
+  for at in start..heading_end(content, start) {
+    if content[at] is :start(_) and anchors.has(at) { return at }
+  }
+
+  for at in reverse done..start {
+    if has_text(content[at]) or is_heading_tag(content[at]) { break }
+    if content[at] is :start(_) and anchors.has(at) { return at }
+  }
+
+  none
+}
+
+// A heading ends at its end tag, or where another starts.
+fn heading_end(content: [Token], start: Size) -> Size {
+  claim if start < content.size { start < result <= content.size }
+  claim every i in start + 1..result { not is_heading_tag(content[i]) }
+
+  rest = content[start + 1..]
+  start + 1 + (rest.find_where(it => is_heading_tag(it)) else rest.size)
+}
+
+fn heading_text(content: [Token], start: Size) -> Text {
+  tidy(text_in(content[start..heading_end(content, start)]))
+}
+
+fn starts_heading(token: Token) -> Bool { token is :start(tag) and is_heading(tag.name) }
+
+fn is_heading_tag(token: Token) -> Bool {
+  starts_heading(token) or (token is :end(name) and is_heading(name))
+}
+
+fn has_text(token: Token) -> Bool { token is :text(text) and not unicode.trim(text).is_empty() }
+
+fn text_in(tokens: [Token]) -> Text {
+  var text = ""
+  for token in tokens {
+    match token {
+      :start(tag) => {
+        if appearance.separates_words(tag.name) or is_embedded(tag.name) or tag.foreign {
+          text.push(' ')
+        }
+      }
+      :end(name) => if appearance.separates_words(name) { text.push(' ') }
+      :text(more) => text.add(more)
+      :comment(_) => {}
+    }
+  }
+
+  text
+}
+
+// These show something other than the page's text, so the letters on either side aren't one word.
+pub fn is_embedded(name: Str) -> Bool {
+  name is "img" | "svg" | "video" | "audio" | "iframe" | "embed" | "object" | "input"
+}
+
+// Leaves one space between words, and none at the ends.
+pub fn tidy(text: Str) -> Text { unicode.words(text).join(" ") }
