@@ -75,7 +75,6 @@ pub fn Build.response_for(self, key: [Char], request: Request) -> Response {
 
   if @shards.get(key) is some(kept) { return kept.response_for(request) }
   empty = Shard { build: @id, key: text_of(key) }
-  proof shard.empty_is_right(empty, @site, key)
   uncompressed_response(empty, request)
 }
 

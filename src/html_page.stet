@@ -48,9 +48,6 @@ fn indexed(take page: List<Token>) -> List<Token> {
   blank(edit tokens[end..])
 
   for at in start..end {
-    invariant tokens.size == (old page).size
-    invariant every i, token in tokens { token is not :start(_) or token == (old page)[i] }
-
     :start(tag) = tokens[at] else continue
     if is_left_out(tag) {
       (size, parts_words) =

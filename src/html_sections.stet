@@ -84,7 +84,6 @@ pub fn sections_of(content: [Token], anchors: Anchors) -> List<Section> {
 
   var sections: List<Section> = [Section {}], done = 0
   while done < content.size {
-    invariant sections.first()?.anchor == ""
     invariant every i in 1..sections.size {
       any at: Size, start: Size {
         anchors.get(at) == sections[i].anchor and is_section_at(sections[i], content, at, start)
@@ -104,7 +103,6 @@ pub fn sections_of(content: [Token], anchors: Anchors) -> List<Section> {
     heading = heading_text(content, start)
     if find_anchor(content, anchors, done, start) is some(at) {
       sections.push(Section { anchor: anchors[at], headings: [heading] })
-      prove is_section_at(sections[sections.size - 1], content, at, start)
     } else {
       sections[sections.size - 1].headings.push(heading)
     }

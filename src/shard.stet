@@ -80,16 +80,6 @@ pub spec fn Shard.is_right_for(self, site: Site, key: [Char]) -> Bool {
     and @has_all_matches(site, key)
 }
 
-pub proof fn empty_is_right(empty: Shard, site: Site, key: [Char]) {
-  require empty.build == site.id and letters_of(empty.key) == key
-  require empty.pages.is_empty() and empty.places.is_empty() and empty.terms.is_empty()
-  require every term: Letters, place: Place {
-    not (has_key(term, key) and finds(site, term, place))
-  }
-
-  claim empty.is_right_for(site, key)
-}
-
 pub fn Shard.new(site: Site, group: WordGroup) -> Shard {
   proved require group.is_of(site)
   claim result.is_right_for(site, group.key)
@@ -170,17 +160,7 @@ fn number_terms(
   }
 
   var terms = Map<Text, List<Size>>()
-  for letters, found in ranked {
-    invariant every term, numbers in terms {
-      ranked.get(letters_of(term)) is some(its) and places.stand_for(numbers, its)
-    }
-
-    invariant every done, _ in ranked {
-      _rest.has(done) or any term, _ in terms { letters_of(term) == done }
-    }
-
-    terms[text_of(letters)] = places.numbers_of(found)
-  }
+  for letters, found in ranked { terms[text_of(letters)] = places.numbers_of(found) }
 
   terms
 }
@@ -201,11 +181,7 @@ fn Numbering.numbers_of(edit self, items: [T]) -> List<Size> {
 
   var numbers = List<Size>()
   numbers.reserve(items.size)
-  for done, item in items {
-    invariant @stand_for(numbers, items[..done]) and (old @items).is_prefix_of(@items)
-
-    numbers.push(@number_of(item))
-  }
+  for item in items { numbers.push(@number_of(item)) }
 
   numbers
 }

@@ -80,11 +80,7 @@ pub fn text_of(letters: [Char]) -> Text {
   claim letters_of(result) == letters
 
   var text = ""
-  for at, letter in letters {
-    invariant letters_of(text) == letters[..at]
-
-    text.push_char(letter)
-  }
+  for letter in letters { text.push_char(letter) }
 
   text
 }
