@@ -26,7 +26,17 @@ fn KeptShard.response_for(self, request: Request) -> Response {
   @copies.response_for(request)
 }
 
-fn compressed(listing: Shard) -> Precompressed { Precompressed(response_of(listing)) }
+fn compressed(listing: Shard) -> Precompressed {
+  claim before Precompressed.new(response) { has_body(response, listing) }
+  claim last Precompressed.new returned made and identical(made, result)
+
+  Precompressed(response_of(listing))
+}
+
+// The response's body is JSON that reads back as this shard.
+spec fn has_body(response: Response, listing: Shard) -> Bool {
+  response.bytes() is some(body) and json.spells(body, listing)
+}
 
 // A Build is made whole from one Site and never edited.
 pub type Build {
@@ -79,7 +89,7 @@ pub fn Build.response_for(self, key: [Char], request: Request) -> Response {
 }
 
 fn uncompressed_response(listing: Shard, request: Request) -> Response {
-  claim if result.status == 200 { result.bytes() is some(body) and json.spells(body, listing) }
+  claim if result.status == 200 { has_body(result, listing) }
 
   var response = response_of(listing)
   response.apply_conditions(request)
@@ -89,7 +99,7 @@ fn uncompressed_response(listing: Shard, request: Request) -> Response {
 // A browser may keep a shard, but has to ask whether it's current, or it could show a removed page.
 // The tag is weak because the compressed copy shares it.
 fn response_of(listing: Shard) -> Response {
-  claim result.bytes() is some(body) and json.spells(body, listing)
+  claim has_body(result, listing)
 
   body = json.encode(listing)
   version = http.Version { tag: codec.hex(sha256.sha256(body)[..12]), weak: true }

@@ -22,7 +22,7 @@ import ./uploads
 claim never uses state.State.replace_site except [live.publish]
 claim never uses Live.switch_to except [live.publish]
 
-// Both happen in one turn, so that the upload that's saved last is the one that's served.
+// Both happen in one slot. That there is only one slot is left to the tests of races.
 claim before Live.switch_to(_) inside slots.run_when_free { saved_state.Database.change returned _ }
 
 // No route compresses anything, except by making a build.
