@@ -61,3 +61,9 @@ test "any tags come out properly nested, with all of the text" (drawn: List<Mark
 
   expect open.is_empty() and written(source).count("x") == drawn.count(it => it is :text)
 }
+
+// If each end tag searched the open elements, this would take billions of steps.
+test "a page of end tags that close nothing takes no longer than its size warrants" {
+  source = "<b>" + "<div>".repeat(50_000) + each("</b>", "</ul>").repeat(50_000)
+  expect nested_tokens(source).size == 100_002
+}
