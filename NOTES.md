@@ -15,6 +15,8 @@
 - **Is an `<a name>` as good as an `id` of the same name?** It's taken to be, so the earlier is the
   first use. But a browser prefers the `id` wherever it is, so on a page that has a heading's
   `<a name="x">` and later another element's `id="x"`, the link leads to that element.
+- **Does a menu count as text between an anchor and its heading?** It's taken not to, since it isn't
+  indexed. So in `<div id="x"><nav>…</nav><h2>`, the heading gets `x`, which leads to the menu's top.
 
 ## Rules that must always hold
 1. Every term is in exactly one shard, the one that my browser computes from its first letters.
@@ -30,15 +32,18 @@
 9. Putting a sign in an empty `#` link changes no anchor and no heading that's shown.
 
 ## Other rules
-- A page that has a `<main>` or a `role="main"` is indexed only there and in its `<title>`. Scripts,
-  styles, templates, frames, `<noscript>`, navigation and attributes such as `alt` are never indexed.
+- A page that has a `<main>` or a `role="main"` is indexed only there and in its `<title>`, even if
+  a menu is open around it. Scripts, styles, templates, frames, `<noscript>`, `<noframes>`,
+  `<noembed>`, navigation and attributes such as `alt` are never indexed.
 - An element that isn't closed ends where a browser would end it: with its parent, or at the next
-  block, list item or cell. An end tag that a browser would ignore is ignored.
-- Blocks, line breaks, navigation, pictures, frames and inputs part words. Other markup doesn't.
+  block, list item or cell. An end tag that a browser would ignore is ignored. Nothing is moved, as a
+  browser moves stray text out of a table.
+- Blocks, line breaks, navigation, pictures, frames and inputs part words. Markup such as `<b>`
+  doesn't.
 - A heading's anchor is its own `id`, or else the first inside it, or else the last before it with no
-  indexed text between. `<a name>` counts as an `id`, and so does either on a permalink, whose sign isn't
-  text. An id that the page has already used is passed over. A heading that's left with none belongs
-  to the section above it, but still ranks as a heading.
+  indexed text between. `<a name>` counts as an `id`, except in SVG, and so does either on a
+  permalink, whose sign isn't text. An id that the page has already used is passed over. A heading
+  that's left with none belongs to the section above it, but still ranks as a heading.
 - An id is used once any earlier element has it, even one that isn't indexed. An id in navigation,
   outside the main content or on the main element itself is never a heading's anchor.
 - What's inside a template, a `<noscript>` or a frame is no part of the page. It uses no id, and
