@@ -232,6 +232,16 @@ test "a result doesn't link to an id that its page used earlier" {
   })
 }
 
+test "a result doesn't link to a name that a later element has as its id" {
+  with_server(() => {
+    page = """
+      <h2 id="intro">Intro</h2><h2><a name="search"></a>Search</h2>
+      <footer><input id="search"></footer>
+      """
+    expect places_found(page, "search") == [("intro", "Intro")]
+  })
+}
+
 test "a result shows its heading without a permalink's sign, but with any other link's text" {
   with_server(() => {
     signs = """
