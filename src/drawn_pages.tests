@@ -136,33 +136,48 @@ fn Element.html(self, next: Next) -> Text {
   "{start}{html_of(@children, :parents_end(@kind))}</{@kind.element}>"
 }
 
-// What a reader meets on the way down the indexed part of a page. An anchor is only met at its
-// first use.
+// What a reader meets on the way down the indexed part of a page. An anchor is only met at the
+// element that it leads to.
 type Sight = letters(Letters) | gap | punctuation | anchor(Id) | heading(List<Sight>)
 
-// Adds the anchors that `nodes` use to `used`.
-fn sights_of(nodes: [Node], edit used: Set<Id>) -> List<Sight> {
+fn ids_in(nodes: [Node]) -> List<Id> {
+  nodes.flat_map(node => match node {
+    :permalink(id) => [id].filter_map(it => it)
+    :element(it) => {
+      inside = if it.kind.contents is :unseen | :framed { [] } else { ids_in(it.children) }
+      [it.id].filter_map(id => id) + inside
+    }
+    else => []
+  })
+}
+
+// `ids` has those of the whole page, and `used` has the anchors that have been passed so far.
+data Anchors { ids: List<Id>, used: Set<Id> = Set() }
+
+fn sights_of(nodes: [Node], edit anchors: Anchors) -> List<Sight> {
   var sights = List<Sight>()
   for node in nodes {
     match node {
       :letters(it) => sights.push(:letters(it))
       :gap(it) => sights.push(if it.is_text { :punctuation } else { :gap })
       :comment => {}
-      :permalink(id) => if id is some(it) and used.add(it) { sights.push(:anchor(it)) }
-      :element(it) => sights.append(it.sights(edit used))
+      :permalink(id) => if id is some(it) and anchors.used.add(it) { sights.push(:anchor(it)) }
+      :element(it) => sights.append(it.sights(edit anchors))
     }
   }
 
   sights
 }
 
-fn Element.sights(self, edit used: Set<Id>) -> List<Sight> {
-  carried = [@id, if @kind is :link { @name } else { none }].filter_map(id => id)
-  first_uses = carried.filter(id => used.add(id))
+fn Element.sights(self, edit anchors: Anchors) -> List<Sight> {
+  name_counts = @kind is :link and @name is some(name) and not anchors.ids.has(name)
+  carried = [@id, if name_counts { @name } else { none }].filter_map(id => id)
+  first_uses = carried.filter(id => anchors.used.add(id))
   if @kind.contents is :unseen { return [] }
   if @kind.contents is :framed { return [:gap] }
 
-  inside = first_uses.first_items(1).map(id => Sight.anchor(id)) + sights_of(@children, edit used)
+  inside =
+    first_uses.first_items(1).map(id => Sight.anchor(id)) + sights_of(@children, edit anchors)
   if @kind.contents is :navigation {
     [:gap]
   } else if @kind.is_heading() {
@@ -219,17 +234,18 @@ fn listings_of(source: Str) -> List<Listing> {
 
 // Returns a page's HTML, and what should be indexed of it. Some pages mark their main content.
 fn draw_page(edit rng: random.Rng) -> (Text, List<Listing>) {
-  var used = Set<Id>()
   content = draw_nodes(edit rng, []) + draw_nodes(edit rng, [])
   if rng.below(3) > 0 {
-    return (html_of(content, :end_of_page), expected_listings(sights_of(content, edit used)))
+    var anchors = Anchors { ids: ids_in(content) }
+    return (html_of(content, :end_of_page), expected_listings(sights_of(content, edit anchors)))
   }
 
   (above, id, below) = (draw_nodes(edit rng, []), draw_id(edit rng), draw_nodes(edit rng, []))
-  _ = sights_of(above + [Node.permalink(id)], edit used)
+  var anchors = Anchors { ids: ids_in(above + [Node.permalink(id)] + content + below) }
+  _ = sights_of(above + [Node.permalink(id)], edit anchors)
   main = "<main{attribute("id", id)}>{html_of(content, :end_of_main)}</main>"
   source = html_of(above, :other) + main + html_of(below, :end_of_page)
-  (source, expected_listings(sights_of(content, edit used)))
+  (source, expected_listings(sights_of(content, edit anchors)))
 }
 
 test "just the words that a reader sees are indexed, each whole and under its own anchor" (

@@ -2,17 +2,17 @@
 import html { Tag, Token }
 import unicode
 import ./html_nesting { is_heading }
-import ./html_sections { first_uses, is_embedded, is_first_use, is_section_at, sections_of, tidy }
+import ./html_sections { first_uses, is_embedded, is_section_at, leads_to, sections_of, tidy }
 import ./page { Page, Section }
 
 spec fn has_own_anchor(section: Section, tokens: [Token]) -> Bool {
   any at: Size, start: Size {
-    is_first_use(tokens, at, section.anchor) and is_section_at(section, indexed(tokens), at, start)
+    leads_to(tokens, section.anchor, at) and is_section_at(section, indexed(tokens), at, start)
   }
 }
 
 pub fn read_page(source: Str) -> Page {
-  // An anchor is the top of the page, or else its first use is at its section's heading.
+  // An anchor is the top of the page, or else it leads a browser to its section's heading.
   claim result.sections.first()?.anchor == ""
   claim every i in 1..result.sections.size {
     has_own_anchor(result.sections[i], page_tokens(source))

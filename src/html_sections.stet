@@ -5,6 +5,28 @@ import html/appearance
 import ./html_nesting { is_heading }
 import ./page { Section }
 
+spec fn has_id(token: Token, anchor: Str) -> Bool {
+  token is :start(tag) and tag.get("id") == anchor
+}
+
+spec fn has_name(token: Token, anchor: Str) -> Bool {
+  token is :start(tag) and tag.name == "a" and not tag.foreign and tag.get("name") == anchor
+}
+
+// The HTML standard's rule: a link to `anchor` leads to the first element with that id, or if there
+// is none, to the first <a> with that name.
+pub spec fn leads_to(tokens: [Token], anchor: Str, at: Int) -> Bool {
+  0 <= at < tokens.size
+    and not anchor.is_empty()
+    and if has_id(tokens[at], anchor) {
+      every earlier in 0..at { not has_id(tokens[earlier], anchor) }
+    } else {
+      has_name(tokens[at], anchor)
+        and (every earlier in 0..at { not has_name(tokens[earlier], anchor) })
+        and every other in 0..tokens.size { not has_id(tokens[other], anchor) }
+    }
+}
+
 // A link to `anchor` could lead to this token's element.
 spec fn uses(token: Token, anchor: Str) -> Bool {
   token is :start(tag)
