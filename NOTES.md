@@ -12,9 +12,6 @@
 - **Do browsers fetch shards from another origin?** They're taken not to, so the service goes behind
   the documentation site's own host name. Another origin's page can't read a shard. Allowing that
   takes more than CORS, because the server library won't send such a page a compressed copy.
-- **Is an `<a name>` as good as an `id` of the same name?** It's taken to be, so the earlier is the
-  first use. But a browser prefers the `id` wherever it is, so on a page that has a heading's
-  `<a name="x">` and later another element's `id="x"`, the link leads to that element.
 - **Does a menu count as text between an anchor and its heading?** It's taken not to, since it isn't
   indexed. So in `<div id="x"><nav>…</nav><h2>`, the heading gets `x`, which leads to the menu's top.
 
@@ -46,6 +43,7 @@
   that's left with none belongs to the section above it, but still ranks as a heading.
 - An id is used once any earlier element has it, even one that isn't indexed. An id in navigation,
   outside the main content or on the main element itself is never a heading's anchor.
+- As in a browser, an `<a name>` is passed over if any element has that id, even a later one.
 - What's inside a template, a `<noscript>` or a frame is no part of the page. It uses no id, and
   isn't the page's title or main content. Those elements' own ids are used like any other.
 - The top of a page has the anchor "", and is where its title's words are found.

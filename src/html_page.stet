@@ -2,7 +2,7 @@
 import html { Tag, Token }
 import unicode
 import ./html_nesting { is_heading }
-import ./html_sections { first_uses, is_embedded, is_section_at, leads_to, sections_of, tidy }
+import ./html_sections { anchors_of, is_embedded, is_section_at, leads_to, sections_of, tidy }
 import ./page { Page, Section }
 
 spec fn has_own_anchor(section: Section, tokens: [Token]) -> Bool {
@@ -18,9 +18,9 @@ pub fn read_page(source: Str) -> Page {
     has_own_anchor(result.sections[i], page_tokens(source))
   }
 
-  // A link leads to an anchor's first use whether or not that's indexed, so those are found first.
+  // A link leads to its element whether or not that's indexed, so anchors are found first.
   tokens = page_tokens(source)
-  (title, anchors) = (title_of(tokens), first_uses(tokens))
+  (title, anchors) = (title_of(tokens), anchors_of(tokens))
   Page { title, sections: sections_of(indexed(tokens), anchors) }
 }
 

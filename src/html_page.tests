@@ -39,10 +39,17 @@ test "a heading that can't be linked to stays in the section above it" {
 }
 
 test "a link uses both its id and its name" {
-  expect outline(`<a id="a" name="b">Hello</a><h2 id="b">Setup</h2>`) == ["# [Setup] Hello"]
+  expect outline(`<a id="a" name="b">Hello</a><h2><a name="b">Setup</a></h2>`)
+    == ["# [Setup] Hello"]
 
   link = each(`<a id="a" name="b">`, `<a id="" name="b">`, `<a name="b" id="b">`)
   expect outline("<p id=a>Hello<h2>{link}Setup</a></h2>") == ["# [] Hello", "#b [Setup]"]
+}
+
+test "an id wins over an earlier name, as in a browser" {
+  expect outline(`<a id="a" name="b">Hello</a><h2 id="b">Setup</h2>`)
+    == ["# [] Hello", "#b [Setup]"]
+  expect outline(`<a name="b"></a><h2 id="b">Setup</h2>`) == ["# []", "#b [Setup]"]
 }
 
 test "the name of a link in a picture isn't an anchor, as in a browser" {

@@ -27,45 +27,48 @@ pub spec fn leads_to(tokens: [Token], anchor: Str, at: Int) -> Bool {
     }
 }
 
-// A link to `anchor` could lead to this token's element.
-spec fn uses(token: Token, anchor: Str) -> Bool {
-  token is :start(tag)
-    and not anchor.is_empty()
-    and (tag.get("id") == anchor
-      or (tag.name == "a" and not tag.foreign and tag.get("name") == anchor))
-}
-
-pub spec fn is_first_use(tokens: [Token], at: Int, anchor: Str) -> Bool {
-  0 <= at < tokens.size
-    and uses(tokens[at], anchor)
-    and every earlier in 0..at { not uses(tokens[earlier], anchor) }
-}
-
 // The anchor that leads to an element, by the position of its start tag.
 pub type Anchors = Map<Size, Text>
 
-pub fn first_uses(tokens: [Token]) -> Anchors {
-  claim every at, anchor in result { is_first_use(tokens, at, anchor) }
+pub fn anchors_of(tokens: [Token]) -> Anchors {
+  claim every at, anchor in result { leads_to(tokens, anchor, at) }
   claim every at: Size, anchor: Text {
-    if is_first_use(tokens, at, anchor) { result.has(at) }
+    if leads_to(tokens, anchor, at) { result.has(at) }
   }
 
-  var anchors = Anchors(), used = Set<Text>()
+  var anchors = Anchors(), ids = Set<Text>()
   for at, token in tokens {
     invariant every anchor: Text {
-      used.has(anchor) == any earlier in 0..at { uses(tokens[earlier], anchor) }
+      ids.has(anchor) == any earlier in 0..at { has_id(tokens[earlier], anchor) }
     }
 
-    invariant every done, anchor in anchors { is_first_use(tokens, done, anchor) }
-    invariant every done: Size, anchor: Text {
-      if done < at and is_first_use(tokens, done, anchor) { anchors.has(done) }
+    invariant every done, anchor in anchors { leads_to(tokens, anchor, done) }
+    invariant every done in 0..at {
+      every anchor: Text {
+        if has_id(tokens[done], anchor) and leads_to(tokens, anchor, done) { anchors.has(done) }
+      }
     }
 
     :start(tag) = token else continue
-    if tag.get("id") is some(id) and not id.is_empty() and used.add(id) { anchors[at] = id }
+    if tag.get("id") is some(id) and ids.add(id) and not id.is_empty() { anchors[at] = id }
+  }
 
-    if tag.name == "a" and not tag.foreign and tag.get("name") is some(name) {
-      if not name.is_empty() and used.add(name) and not anchors.has(at) { anchors[at] = name }
+  var names = Set<Text>()
+  for at, token in tokens {
+    invariant every anchor: Text {
+      names.has(anchor) == any earlier in 0..at { has_name(tokens[earlier], anchor) }
+    }
+
+    invariant every done, anchor in anchors { leads_to(tokens, anchor, done) }
+    invariant every done: Size, anchor: Text {
+      if leads_to(tokens, anchor, done) and (done < at or has_id(tokens[done], anchor)) {
+        anchors.has(done)
+      }
+    }
+
+    :start(tag) = token else continue
+    if tag.name == "a" and not tag.foreign and tag.get("name") is some(name) and names.add(name) {
+      if not name.is_empty() and not ids.has(name) and not anchors.has(at) { anchors[at] = name }
     }
   }
 
