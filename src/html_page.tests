@@ -100,6 +100,11 @@ test "only the main content is read, where a page marks it" {
     == ["# [] Text here"]
 }
 
+test "a page's content isn't lost because an earlier element is main content too" {
+  expect outline("<main hidden>Loading</main><header>Site</header><main><h1 id=a>Setup</h1></main>")
+    == ["# [] Loading", "#a [Setup]"]
+}
+
 test "a menu that's left open doesn't hide what comes after it" {
   source = each(
     "<div><nav>menu</div>text",
