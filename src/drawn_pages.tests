@@ -232,20 +232,36 @@ fn listings_of(source: Str) -> List<Listing> {
   })
 }
 
+// An element that's marked as main content, and what comes before it.
+data Main { above: List<Node>, id: Id?, content: List<Node> }
+
+fn draw_content(edit rng: random.Rng) -> List<Node> {
+  draw_nodes(edit rng, []) + draw_nodes(edit rng, [])
+}
+
+fn draw_main(edit rng: random.Rng) -> Main {
+  Main { above: draw_nodes(edit rng, []), id: draw_id(edit rng), content: draw_content(edit rng) }
+}
+
+// What isn't indexed before the content, but still uses anchors.
+fn Main.outside(self) -> List<Node> { @above + [Node.permalink(@id)] }
+
 // Returns a page's HTML, and what should be indexed of it. Some pages mark their main content.
 fn draw_page(edit rng: random.Rng) -> (Text, List<Listing>) {
-  content = draw_nodes(edit rng, []) + draw_nodes(edit rng, [])
-  if rng.below(3) > 0 {
-    var anchors = Anchors { ids: ids_in(content) }
-    return (html_of(content, :end_of_page), expected_listings(sights_of(content, edit anchors)))
+  mains = List.filled_by(pick(edit rng, [0, 0, 0, 0, 1, 1, 2, 3]), _ => draw_main(edit rng))
+  rest = draw_content(edit rng)
+  var anchors = Anchors { ids: ids_in(mains.flat_map(it => it.outside() + it.content) + rest) }
+
+  var source = "", sights = List<Sight>()
+  for it in mains {
+    source.add(html_of(it.above, :other))
+    source.add("<main{attribute("id", it.id)}>{html_of(it.content, :end_of_main)}</main>")
+    _ = sights_of(it.outside(), edit anchors)
+    sights.append([Sight.gap] + sights_of(it.content, edit anchors))
   }
 
-  (above, id, below) = (draw_nodes(edit rng, []), draw_id(edit rng), draw_nodes(edit rng, []))
-  var anchors = Anchors { ids: ids_in(above + [Node.permalink(id)] + content + below) }
-  _ = sights_of(above + [Node.permalink(id)], edit anchors)
-  main = "<main{attribute("id", id)}>{html_of(content, :end_of_main)}</main>"
-  source = html_of(above, :other) + main + html_of(below, :end_of_page)
-  (source, expected_listings(sights_of(content, edit anchors)))
+  if mains.is_empty() { sights = sights_of(rest, edit anchors) }
+  (source + html_of(rest, :end_of_page), expected_listings(sights))
 }
 
 test "just the words that a reader sees are indexed, each whole and under its own anchor" (
