@@ -29,9 +29,9 @@
 9. Putting a sign in an empty `#` link changes no anchor and no heading that's shown.
 
 ## Other rules
-- A page that has a `<main>` or a `role="main"` is indexed only there and in its `<title>`, even if
-  a menu is open around it. Scripts, styles, templates, frames, `<noscript>`, `<noframes>`,
-  `<noembed>`, navigation and attributes such as `alt` are never indexed.
+- A page that has a `<main>` or a `role="main"` is indexed only in those elements, however many it
+  has, and in its `<title>`, even if a menu is open around them. Scripts, styles, templates, frames,
+  `<noscript>`, `<noframes>`, `<noembed>`, navigation and attributes such as `alt` are never indexed.
 - An element that isn't closed ends where a browser would end it: with its parent, or at the next
   block, list item or cell. An end tag that a browser would ignore is ignored. Nothing is moved, as a
   browser moves stray text out of a table.

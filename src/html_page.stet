@@ -43,18 +43,16 @@ fn indexed(take page: List<Token>) -> List<Token> {
   claim every at, token in result { token is not :start(_) or token == (old page)[at] }
 
   var tokens = page
-  (start, end) = main_content(tokens)
-  blank(edit tokens[..start])
-  blank(edit tokens[end..])
+  blank_outside_main(edit tokens)
 
-  for at in start..end {
+  for at in 0..tokens.size {
     :start(tag) = tokens[at] else continue
     if is_left_out(tag) {
       (size, parts_words) =
-        (element_size(tokens[at..end], tag), is_navigation(tag) or is_embedded(tag.name))
+        (element_size(tokens[at..], tag), is_navigation(tag) or is_embedded(tag.name))
       blank(edit tokens[at..at + size])
       if parts_words { tokens[at] = :text(" ") }
-    } else if find_permalink_sign(tokens[at..end], tag) is some(offset)
+    } else if find_permalink_sign(tokens[at..], tag) is some(offset)
         and tokens[at + offset] is :text(text) {
       // Only the sign goes, since a permalink's markup may have the heading's anchor.
       tokens[at + offset] = :text(text.replace(unicode.trim(text), ""))
@@ -91,16 +89,24 @@ fn title_of(tokens: [Token]) -> Text {
 }
 
 // A page that marks its main content is read only there, so that the menus and footers that every
-// page repeats don't match. Returns where it starts and ends.
-fn main_content(tokens: [Token]) -> (Int, Int) {
-  for at, token in tokens {
-    if token is :start(tag) and (tag.name == "main" or tag.get("role") == "main") {
-      return (at + 1, at + element_size(tokens[at..], tag))
+// page repeats don't match.
+fn blank_outside_main(edit tokens: [Token]) {
+  claim every at, token in tokens { token is not :start(_) or token == (old tokens)[at] }
+
+  var done = 0
+  for at in 0..tokens.size {
+    if at >= done and tokens[at] is :start(tag) and is_main(tag) {
+      end = at + element_size(tokens[at..], tag)
+      blank(edit tokens[done..at])
+      tokens[at] = :text(" ")
+      done = end
     }
   }
 
-  (0, tokens.size)
+  if done > 0 { blank(edit tokens[done..]) }
 }
+
+fn is_main(tag: Tag) -> Bool { tag.name == "main" or tag.get("role") == "main" }
 
 fn is_left_out(tag: Tag) -> Bool {
   tag.name is "script" | "style" | "template" | "title" | "noscript"
