@@ -78,6 +78,11 @@ test "a menu, a picture or a frame parts the words on either side of it" {
   expect outline("one{between}two") == ["# [] one two"]
 }
 
+test "a word isn't joined to the text that ends a picture, a formula or a video" {
+  before = each("<svg><desc>icon</desc></svg>", "<math><mi>icon</mi></math>", "<video>icon</video>")
+  expect outline("<h2 id=a>{before}Setup</h2>") == ["# []", "#a [icon Setup]"]
+}
+
 test "code, styles, comments and menus are left out" {
   hidden = each(
     "<script>if (a < b) hidden()</script>",
