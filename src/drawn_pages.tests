@@ -26,6 +26,9 @@ table Gap  | html: Str          | is_text: Bool {
   and_sign | "&amp;"            | true
 }
 
+// These have a box of their own, so any text in one is apart from the text around it.
+type Inset = svg | math | video | audio | canvas | object | meter | progress | textarea
+
 // What becomes of an element's contents. Those that are `unseen` or `framed` are no part of the
 // page.
 type Contents = indexed | navigation | unseen | framed
@@ -57,7 +60,13 @@ type Id = a | b | c | d | e | f  // With so few, a page often repeats one.
 // Only a link's `name` is an anchor, though any element may have one.
 data Element { kind: Kind, id: Id?, name: Id?, children: List<Node>, is_left_open: Bool }
 
-type Node = letters(Letters) | gap(Gap) | comment | permalink(Id?) | element(Element)
+type Node =
+  | letters(Letters)
+  | gap(Gap)
+  | inset(Inset, Letters)
+  | comment
+  | permalink(Id?)
+  | element(Element)
 
 // Whether a browser would leave such an element inside all of these.
 fn Kind.fits_in(self, around: [Kind]) -> Bool {
@@ -75,11 +84,12 @@ fn draw_id(edit rng: random.Rng) -> Id? {
 }
 
 fn draw_nodes(edit rng: random.Rng, around: [Kind]) -> List<Node> {
-  List.filled_by(rng.below(max(7 - around.size * 2, 3)), _ => match rng.below(12) {
+  List.filled_by(rng.below(max(7 - around.size * 2, 3)), _ => match rng.below(13) {
     0..=3 => :letters(pick(edit rng, Letters.all))
     4 => :gap(pick(edit rng, Gap.all))
     5 if not around.has(:link) => :permalink(draw_id(edit rng))
     6..=11 if around.size < 5 => :element(draw_element(edit rng, around))
+    12 => :inset(pick(edit rng, Inset.all), pick(edit rng, Letters.all))
     else => :comment
   })
 }
@@ -119,6 +129,7 @@ fn html_of(nodes: [Node], after: Next) -> Text {
     .filled_by(nodes.size, at => match nodes[at] {
       :letters(it) => copy it.html
       :gap(it) => copy it.html
+      :inset(it, letters) => "<{it.name}>{letters.html}</{it.name}>"
       :comment => "<!-- left -->"
       :permalink(id) => "<a href=#top{attribute("id", id)}>¶</a>"
       :element(it) => it.html(match nodes.get(at + 1) {
@@ -160,6 +171,7 @@ fn sights_of(nodes: [Node], edit anchors: Anchors) -> List<Sight> {
     match node {
       :letters(it) => sights.push(:letters(it))
       :gap(it) => sights.push(if it.is_text { :punctuation } else { :gap })
+      :inset(_, letters) => sights.append([:gap, :letters(letters), :gap])
       :comment => {}
       :permalink(id) => if id is some(it) and anchors.used.add(it) { sights.push(:anchor(it)) }
       :element(it) => sights.append(it.sights(edit anchors))
