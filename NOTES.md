@@ -35,8 +35,8 @@
 - An element that isn't closed ends where a browser would end it: with its parent, or at the next
   block, list item or cell. An end tag that a browser would ignore is ignored. Nothing is moved, as a
   browser moves stray text out of a table.
-- Blocks, line breaks, navigation, pictures, frames and inputs part words. Markup such as `<b>`
-  doesn't.
+- Blocks, line breaks, navigation, pictures, formulas, players, frames and inputs part words, at
+  both their ends. Markup such as `<b>` doesn't.
 - A heading's anchor is its own `id`, or else the first inside it, or else the last before it with no
   indexed text between. `<a name>` counts as an `id`, except in SVG, and so does either on a
   permalink, whose sign isn't text. An id that the page has already used is passed over. A heading

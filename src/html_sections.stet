@@ -182,12 +182,8 @@ fn text_in(tokens: [Token]) -> Text {
   var text = ""
   for token in tokens {
     match token {
-      :start(tag) => {
-        if appearance.separates_words(tag.name) or is_embedded(tag.name) or tag.foreign {
-          text.push(' ')
-        }
-      }
-      :end(name) => if appearance.separates_words(name) { text.push(' ') }
+      :start(tag) => if parts_words(tag.name) or tag.foreign { text.push(' ') }
+      :end(name) => if parts_words(name) { text.push(' ') }
       :text(more) => text.add(more)
       :comment(_) => {}
     }
@@ -196,9 +192,12 @@ fn text_in(tokens: [Token]) -> Text {
   text
 }
 
+fn parts_words(name: Str) -> Bool { appearance.separates_words(name) or is_embedded(name) }
+
 // These show something other than the page's text, so the letters on either side aren't one word.
 pub fn is_embedded(name: Str) -> Bool {
-  name is "img" | "svg" | "video" | "audio" | "iframe" | "embed" | "object" | "input"
+  name is "img" | "svg" | "math" | "video" | "audio" | "iframe" | "embed" | "object"
+    or name is "input" | "meter" | "progress"
 }
 
 // Leaves one space between words, and none at the ends.
