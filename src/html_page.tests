@@ -120,6 +120,15 @@ test "a menu that's left open doesn't hide what comes after it" {
   expect outline(source) == ["# [] text"]
 }
 
+test "a link, a heading or a button that's left open ends at the next one" {
+  source = each(
+    "<a role=navigation>menu<a href=/>Setup</a>",
+    "<h2 role=navigation>menu<h3></h3>Setup",
+    "<button role=navigation>menu<button>Setup</button>",
+  )
+  expect read_page(source).sections[0].body == "Setup"
+}
+
 test "a heading or main content that's left open doesn't take what comes after it" {
   expect outline("<div><h2>Setup</div>text <span id=a>more") == ["# [Setup] text more"]
   expect outline("<div><main>text</div><footer>Legal</footer>") == ["# [] text"]
