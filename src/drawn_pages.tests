@@ -45,6 +45,9 @@ table Kind   | element: Str | role: Str    | is_block: Bool | contents: Contents
   div_menu   | "div"        | "navigation" | true           | :navigation
   span_menu  | "span"       | "navigation" | false          | :navigation
   line_menu  | "p"          | "navigation" | true           | :navigation
+  link_menu  | "a"          | "navigation" | false          | :navigation
+  title_menu | "h4"         | "navigation" | true           | :navigation
+  push_menu  | "button"     | "navigation" | false          | :navigation
   template   | "template"   | "none"       | false          | :unseen
   noscript   | "noscript"   | "none"       | false          | :unseen
   noframes   | "noframes"   | "none"       | false          | :unseen
@@ -53,7 +56,11 @@ table Kind   | element: Str | role: Str    | is_block: Bool | contents: Contents
   frame      | "iframe"     | "none"       | false          | :framed
 }
 
-fn Kind.is_heading(self) -> Bool { self is :heading | :subheading }
+fn Kind.is_heading(self) -> Bool { @element is "h2" | "h3" | "h4" }
+
+fn Kind.is_like(self, other: Kind) -> Bool {
+  other.element == @element or (other.is_heading() and @is_heading())
+}
 
 type Id = a | b | c | d | e | f  // With so few, a page often repeats one.
 
@@ -87,7 +94,7 @@ fn draw_nodes(edit rng: random.Rng, around: [Kind]) -> List<Node> {
   List.filled_by(rng.below(max(7 - around.size * 2, 3)), _ => match rng.below(13) {
     0..=3 => :letters(pick(edit rng, Letters.all))
     4 => :gap(pick(edit rng, Gap.all))
-    5 if not around.has(:link) => :permalink(draw_id(edit rng))
+    5 if around.all(it => it.element != "a") => :permalink(draw_id(edit rng))
     6..=11 if around.size < 5 => :element(draw_element(edit rng, around))
     12 => :inset(pick(edit rng, Inset.all), pick(edit rng, Letters.all))
     else => :comment
@@ -112,12 +119,15 @@ type Next = start_tag(Kind) | parents_end(Kind) | end_of_main | end_of_page | ot
 
 // Whether a browser would end this element at `next`, so that its own end tag can be left out.
 fn Kind.is_ended_by(self, next: Next) -> Bool {
-  if self is :link or @contents is :unseen | :framed { return false }
+  if @contents is :unseen | :framed { return false }
+  if @element is "a" | "button" { return next is :start_tag(sibling) and @is_like(sibling) }
   match next {
-    :start_tag(sibling) => @element == "p" and sibling.is_block
+    :start_tag(sibling) => {
+      (@element == "p" and sibling.is_block) or (@is_heading() and sibling.is_heading())
+    }
     :parents_end(parent) => {
-      is_alike = parent.element == @element or (parent.is_heading() and @is_heading())
-      not is_alike and (parent.is_block or parent.contents is :unseen | :framed or not @is_block)
+      not @is_like(parent)
+        and (parent.is_block or parent.contents is :unseen | :framed or not @is_block)
     }
     :end_of_main | :end_of_page => true
     :other => false
@@ -182,7 +192,7 @@ fn sights_of(nodes: [Node], edit anchors: Anchors) -> List<Sight> {
 }
 
 fn Element.sights(self, edit anchors: Anchors) -> List<Sight> {
-  name_counts = @kind is :link and @name is some(name) and not anchors.ids.has(name)
+  name_counts = @kind.element == "a" and @name is some(name) and not anchors.ids.has(name)
   carried = [@id, if name_counts { @name } else { none }].filter_map(id => id)
   first_uses = carried.filter(id => anchors.used.add(id))
   if @kind.contents is :unseen { return [] }
