@@ -33,8 +33,8 @@
   has, and in its `<title>`, even if a menu is open around them. Scripts, styles, templates, frames,
   `<noscript>`, `<noframes>`, `<noembed>`, navigation and attributes such as `alt` are never indexed.
 - An element that isn't closed ends where a browser would end it: with its parent, or at the next
-  block, list item or cell. An end tag that a browser would ignore is ignored. Nothing is moved, as a
-  browser moves stray text out of a table.
+  block, list item, cell, link, heading or button. An end tag that a browser would ignore is ignored.
+  Nothing is moved, as a browser moves stray text out of a table.
 - Blocks, line breaks, navigation, pictures, formulas, players, frames and inputs part words, at
   both their ends. Markup such as `<b>` doesn't.
 - A heading's anchor is its own `id`, or else the first inside it, or else the last before it with no
@@ -52,7 +52,7 @@
 - A shard shows the first 200 bytes of a title or a heading, without a permalink's sign such as ¶.
 - White space around a permalink's sign still parts words. What's never indexed, such as an icon's
   `<title>`, isn't part of a link's text. A link that isn't closed ends at the next link, or with the
-  heading that it's in.
+  heading that its sign is in.
 - Accents matter, so "resume" doesn't find "résumé". Text without spaces, such as Chinese, isn't
   divided into words, so it's found only from the start of a run.
 - A key that no word begins with gets an empty shard. One that no word could begin with gets 404.

@@ -45,6 +45,8 @@ table reach_of(name: Str, firmness: Firmness) -> Firmness {
 
 pub fn is_heading(name: Str) -> Bool { name is "h1" | "h2" | "h3" | "h4" | "h5" | "h6" }
 
+pub fn is_link(tag: Tag) -> Bool { tag.name == "a" and not tag.foreign }
+
 // Any heading's end tag closes any heading.
 fn family_of(name: Str) -> Str {
   if is_heading(name) { "h1" } else { name }
@@ -65,6 +67,9 @@ type Nesting {
 fn Nesting.start(edit self, take tag: Tag) {
   firmness = @firmness_here(tag)
   if firmness is not :inline { @make_room_for(tag.name, firmness) }
+  if (is_link(tag) or is_heading(tag.name)) and @is_directly_in(family_of(tag.name)) {
+    @close_from(@open.size - 1)
+  }
 
   opens = not html.is_void(tag.name) and not is_whole_page(tag.name)
   is_empty = tag.is_self_closing and (tag.foreign or tag.name is "svg" | "math")
@@ -75,6 +80,10 @@ fn Nesting.start(edit self, take tag: Tag) {
 
   @tokens.push(:start(tag))
   if opens and is_empty { @close_from(@open.size - 1) }
+}
+
+fn Nesting.is_directly_in(self, family: Str) -> Bool {
+  @open.last() is some(parent) and family_of(parent.name) == family
 }
 
 // These have no part in the nesting, since their end tags close nothing.
@@ -90,7 +99,7 @@ fn Nesting.firmness_here(self, tag: Tag) -> Firmness {
 // Closes what can't hold the element that's about to start.
 fn Nesting.make_room_for(edit self, name: Str, firmness: Firmness) {
   match name {
-    "li" => @close_innermost(["li"], :loose)
+    "li" | "button" => @close_innermost([name], :loose)
     "dd" | "dt" => @close_innermost(["dd", "dt"], :loose)
     "td" | "th" => @close_innermost(["caption", "td", "th"], :list)
     "tr" => @close_innermost(["caption", "td", "th", "tr"], :list)

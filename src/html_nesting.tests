@@ -20,6 +20,8 @@ test written {
   "<p>a<b>b<hr>c"                     => "<p>a<b>b</b></p><hr>c"
   "<p><button><div>a"                 => "<p><button><div>a</div></button></p>"
   "<li><div>a<li>b<ul><li>c"          => "<li><div>a</div></li><li>b<ul><li>c</li></ul></li>"
+  "<h2>a<h3>b<b><h4>c"                => "<h2>a</h2><h3>b<b><h4>c</h4></b></h3>"
+  "<button><div>a<button>b"           => "<button><div>a</div></button><button>b</button>"
   "<dt>a<dd>b<dt>c"                   => "<dt>a</dt><dd>b</dd><dt>c</dt>"
   "<table><td><nav>a<th>b<tr>"        => "<table><td><nav>a</nav></td><th>b</th><tr></tr></table>"
   "<table><thead><tr><tbody>"         => "<table><thead><tr></tr></thead><tbody></tbody></table>"

@@ -1,7 +1,7 @@
 // Reads a page's title, headings and text from its HTML.
 import html { Tag, Token }
 import unicode
-import ./html_nesting { is_heading }
+import ./html_nesting { is_heading, is_link }
 import ./html_sections { anchors_of, is_embedded, is_section_at, leads_to, sections_of, tidy }
 import ./page { Page, Section }
 
@@ -117,11 +117,12 @@ fn is_left_out(tag: Tag) -> Bool {
 fn is_navigation(tag: Tag) -> Bool { tag.name == "nav" or tag.get("role") == "navigation" }
 
 // Returns how many of `tokens` belong to the element that they begin with, whose start tag is
-// `tag`.
+// `tag`. A link that isn't closed ends at the next.
 fn element_size(tokens: [Token], tag: Tag) -> Int {
   if html.is_void(tag.name) { return 1 }
   var depth = 0
   for at, token in tokens {
+    if at > 0 and is_link(tag) and token is :start(next) and is_link(next) { return at }
     depth += depth_change(token, tag.name)
     if depth == 0 { return at + 1 }
   }
@@ -143,7 +144,7 @@ fn depth_change(token: Token, name: Str) -> Int {
 fn find_permalink_sign(tokens: [Token], link: Tag) -> Int? {
   if link.name != "a" or not (try link.get("href")).starts_with("#") { return none }
 
-  // As in a browser, a link that isn't closed ends at the next, or with the heading that it's in.
+  // As in a browser, a link that isn't closed ends at the next, or with its sign's heading.
   var at = 1, sign_at: Int? = none, holds_heading = false
   while at < tokens.size {
     match tokens[at] {
@@ -153,7 +154,8 @@ fn find_permalink_sign(tokens: [Token], link: Tag) -> Int? {
       }
       :start(tag) if tag.name == "a" => break
       :start(tag) if is_heading(tag.name) => holds_heading = true
-      :end(name) if name == "a" or (is_heading(name) and not holds_heading) => break
+      :end(name) if name == "a" => break
+      :end(name) if is_heading(name) and sign_at is not none and not holds_heading => break
       :text(text) if not unicode.trim(text).is_empty() => {
         if sign_at is not none or not is_sign(unicode.trim(text)) { return none }
         sign_at = at

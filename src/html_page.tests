@@ -343,6 +343,10 @@ test "any other link keeps its text" (inside: List<u8>, pick: u8) {
     == outline("<h2 id=a>Setup{content}</h2>")
 }
 
+test "a permalink's sign is left out even if its markup ends the heading that it began in" {
+  expect outline("<h2 id=a>Setup<p><a href=#a><h3>¶</h3></a>") == ["# []", "#a [Setup|]"]
+}
+
 test "a link that isn't closed ends with its heading, or at the next link" {
   end = each("</h2>Install", `<a href="/"></h2>Install</a>`)
   expect outline("<h2 id=a>Setup<a href=#a>¶{end}") == ["# []", "#a [Setup] Install"]
