@@ -42,8 +42,20 @@ fn indexed(take page: List<Token>) -> List<Token> {
   claim result.size == (old page).size
   claim every at, token in result { token is not :start(_) or token == (old page)[at] }
 
-  var tokens = page
-  blank_outside_main(edit tokens)
+  var tokens = page, done = 0
+  for (start, end) in main_contents(tokens) {
+    blank(edit tokens[done..start])
+    if start > 0 { tokens[start - 1] = :text(" ") }
+    blank_left_out(edit tokens[start..end])
+    done = end
+  }
+
+  blank(edit tokens[done..])
+  tokens
+}
+
+fn blank_left_out(edit tokens: [Token]) {
+  claim every at, token in tokens { token is not :start(_) or token == (old tokens)[at] }
 
   for at in 0..tokens.size {
     :start(tag) = tokens[at] else continue
@@ -58,8 +70,6 @@ fn indexed(take page: List<Token>) -> List<Token> {
       tokens[at + offset] = :text(text.replace(unicode.trim(text), ""))
     }
   }
-
-  tokens
 }
 
 fn blank(edit tokens: [Token]) {
@@ -89,21 +99,17 @@ fn title_of(tokens: [Token]) -> Text {
 }
 
 // A page that marks its main content is read only there, so that the menus and footers that every
-// page repeats don't match.
-fn blank_outside_main(edit tokens: [Token]) {
-  claim every at, token in tokens { token is not :start(_) or token == (old tokens)[at] }
-
-  var done = 0
-  for at in 0..tokens.size {
-    if at >= done and tokens[at] is :start(tag) and is_main(tag) {
-      end = at + element_size(tokens[at..], tag)
-      blank(edit tokens[done..at])
-      tokens[at] = :text(" ")
-      done = end
+// page repeats don't match. Returns where each part of it starts and ends.
+fn main_contents(tokens: [Token]) -> List<(Int, Int)> {
+  var parts = List<(Int, Int)>(), done = 0
+  for at, token in tokens {
+    if at >= done and token is :start(tag) and is_main(tag) {
+      done = at + element_size(tokens[at..], tag)
+      parts.push((at + 1, done))
     }
   }
 
-  if done > 0 { blank(edit tokens[done..]) }
+  if parts.is_empty() { [(0, tokens.size)] } else { parts }
 }
 
 fn is_main(tag: Tag) -> Bool { tag.name == "main" or tag.get("role") == "main" }

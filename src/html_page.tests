@@ -110,6 +110,10 @@ test "a page's content isn't lost because an earlier element is main content too
     == ["# [] Loading", "#a [Setup]"]
 }
 
+test "a link that's left open doesn't go on into the next main element" {
+  expect outline("<main><a href=#a>¶</main><main>text</main>") == ["# [] text"]
+}
+
 test "a menu that's left open doesn't hide what comes after it" {
   source = each(
     "<div><nav>menu</div>text",
