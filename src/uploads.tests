@@ -2,13 +2,14 @@ const small_quota = Quota { pages: 3, page_bytes: 10, text_bytes: 25 }
 
 fn file(path: Str, content: [u8]) -> multipart.Part { :file(path, "page.html", "", content) }
 
-// Reads a form that arrives a few bytes at a time, and returns its paths.
-fn paths_in(parts: [multipart.Part]) -> List<Text> {
+// Reads a form that arrives a few bytes at a time.
+fn pages_in(parts: [multipart.Part], quota: Quota) -> Map<Text, Page> {
   form = multipart.encode(parts)
   var chunks = form.body.chunks(7)
-  read_pages(form.content_type, small_quota, () => copy try chunks.next(), html_page.read_page)
-    .keys()
+  read_pages(form.content_type, quota, () => copy try chunks.next(), html_page.read_page)
 }
+
+fn paths_in(parts: [multipart.Part]) -> List<Text> { pages_in(parts, small_quota).keys() }
 
 fn refusal_of(parts: [multipart.Part]) -> Text {
   _ = paths_in(parts) catch e { return "{e.status} {e.client_code()} {error.field_of(e)}" }
@@ -30,6 +31,13 @@ test "an upload may not pass any limit of its quota" {
     file("/c", ""),
     file("/d", ""),
   ]) fails error.Error { status: 413, .. }
+}
+
+test "headings with no text can't take memory without limit" {
+  expect pages_in([file("/a", "<h2>".repeat(1000))], Quota { text_bytes: 100 }) fails error.Error {
+    status: 413,
+    ..,
+  }
 }
 
 test "a refusal names the page that's at fault" {
