@@ -1,3 +1,5 @@
+import json
+
 const small_quota = Quota { pages: 3, page_bytes: 10, text_bytes: 25 }
 
 fn file(path: Str, content: [u8]) -> multipart.Part { :file(path, "page.html", "", content) }
@@ -38,6 +40,36 @@ test "headings with no text can't take memory without limit" {
     status: 413,
     ..,
   }
+}
+
+// N stands for a number that's different each time.
+table Markup | html: Str {
+  heading    | "<h2>"
+  anchored   | "<h3 id=N>"
+  end        | "</h2>"
+  link       | "<a name=N>"
+  block      | "<p>"
+  main       | "<main></main>"
+  title      | "<title>N</title>"
+  letter     | "a"
+}
+
+type Pattern = List<Markup> where it.size <= 4
+
+test "whatever markup a page repeats, what's kept of it is in proportion to the quota" (
+  pattern: Pattern,
+  times: u8,
+) {
+  repeated = pattern.map(it => copy it.html).join("")
+  source = List.filled_by(Int(times) * 4, n => repeated.replace("N", "{n}")).join("")
+  quota = Quota { text_bytes: 400 }
+  pages = pages_in([file("/a", source)], quota) catch e {
+    expect e.client_code() == "site_too_large" and source.size > quota.text_bytes / 4
+    return
+  }
+
+  // JSON has some bytes for every part of a page, as memory does.
+  expect json.encode(pages).size <= 4 * quota.text_bytes
 }
 
 test "a refusal names the page that's at fault" {
