@@ -7,7 +7,12 @@ pub data Section is Json { anchor: Text = "", headings: List<Text> = [], body: T
 
 pub data Page is Json { title: Text = "", sections: List<Section> = [] }
 
-pub fn Page.text_bytes(self) -> Int {
-  @title.size
+// A heading takes memory even if it has no text.
+const min_bytes_per_heading = 16
+
+// Returns how much of an upload's quota for text this page uses.
+pub fn Page.quota_bytes(self) -> Int {
+  text_bytes = @title.size
     + @sections.sum(it => it.anchor.size + it.headings.sum(text => text.size) + it.body.size)
+  max(text_bytes, min_bytes_per_heading * @sections.sum(it => it.headings.size))
 }

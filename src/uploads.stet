@@ -87,7 +87,7 @@ fn read_pages(
 
     source = content.utf8() else fail refusal(400, "not_utf8", "it isn't UTF-8 text", path)
     parsed = parse(source)
-    text_bytes += parsed.text_bytes()
+    text_bytes += parsed.quota_bytes()
     if text_bytes > quota.text_bytes {
       fail error.new(413, "the pages have too much text", code: "site_too_large")
     }
