@@ -2,7 +2,9 @@
 import html { Tag, Token }
 import unicode
 import ./html_nesting { is_heading, is_link }
-import ./html_sections { anchors_of, is_embedded, is_section_at, leads_to, sections_of, tidy }
+import ./html_sections {
+  anchors_of, is_embedded, is_section_at, leads_to, sections_of, starts_heading, tidy,
+}
 import ./page { Page, Section }
 
 spec fn has_own_anchor(section: Section, tokens: [Token]) -> Bool {
@@ -16,6 +18,13 @@ pub fn read_page(source: Str) -> Page {
   claim result.sections.first()?.anchor == ""
   claim every i in 1..result.sections.size {
     has_own_anchor(result.sections[i], page_tokens(source))
+  }
+
+  // An indexed heading whose id leads to it gets that anchor.
+  claim every at: Size, id: Text {
+    if leads_to(page_tokens(source), id, at) and starts_heading(indexed(page_tokens(source))[at]) {
+      result.sections.any(it => it.anchor == id)
+    }
   }
 
   // A link leads to its element whether or not that's indexed, so anchors are found first.

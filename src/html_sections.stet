@@ -170,7 +170,7 @@ fn heading_text(content: [Token], start: Size) -> Text {
   tidy(text_in(content[start..heading_end(content, start)]))
 }
 
-fn starts_heading(token: Token) -> Bool { token is :start(tag) and is_heading(tag.name) }
+pub fn starts_heading(token: Token) -> Bool { token is :start(tag) and is_heading(tag.name) }
 
 fn is_heading_tag(token: Token) -> Bool {
   starts_heading(token) or (token is :end(name) and is_heading(name))

@@ -38,7 +38,9 @@ fn upload(job: SignedIn<Text>, edit out: http.Stream, request: Request) {
     any Site.new(_) returned made { uploaded == made }
   }
 
+  // The job is only told that all is well, even by an empty reply, once its pages are published.
   claim before http.Stream.send(_, _) { live.publish returned _ }
+  claim if succeeds { live.publish returned _ }
 
   pages = read_pages(
     request.header("content-type"),
