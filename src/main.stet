@@ -22,6 +22,16 @@ import ./uploads
 claim never uses state.State.replace_site except [live.publish]
 claim never uses Live.switch_to except [live.publish]
 
+// Nor does one change the store in another way, apart from the admins', which State's rule keeps
+// away from the pages.
+claim never uses saved_state.Database.change except [
+  live.publish,
+  accounts.add_routes,
+  members.add_admin_from_env,
+]
+
+claim never uses saved_state.Database.write except [accounts.add_routes]
+
 // Both happen in one slot. That there is only one slot is left to the tests of races.
 claim before Live.switch_to(_) inside slots.run_when_free { saved_state.Database.change returned _ }
 
