@@ -15,6 +15,39 @@ test "a page is divided at its headings" {
   expect outline(source) == ["# [] Intro", "#one [First step] Do it.", "#two [Next] Done"]
 }
 
+// The markup is what Sphinx writes, cut short and with other words.
+test "a page from a real site generator is read" {
+  source = """
+    <!DOCTYPE html>
+    <html lang="en">
+      <head>
+        <meta charset="utf-8" />
+        <title>Guide &#8212; Tool 1.0 documentation</title>
+        <link rel="stylesheet" type="text/css" href="_static/pygments.css" />
+        <script data-url_root="./" id="documentation_options" src="_static/options.js"></script>
+      </head><body>
+        <div class="related" role="navigation" aria-label="related navigation">
+          <h3>Navigation</h3>
+          <ul><li class="nav-item nav-item-0"><a href="#">Tool 1.0</a> &#187;</li></ul>
+        </div>
+        <div class="document"><div class="body" role="main">
+    <section id="guide">
+    <h1>Guide<a class="headerlink" href="#guide" title="Permalink to this heading">¶</a></h1>
+    <p>Run <code class="docutils literal notranslate"><span class="pre">tool</span></code>.</p>
+    <span id="document-setup"></span><section id="setup">
+    <h2><span class="section-number">1. </span>Setup<a class="headerlink" href="#setup">¶</a></h2>
+    <dl class="simple"><dt>Needs:</dt><dd><ul class="simple"><li><p>Linux</p></li></ul></dd></dl>
+    </section>
+    </section>
+        </div></div>
+        <div class="footer" role="contentinfo">&#169; Copyright</div>
+      </body>
+    </html>
+    """
+  expect read_page(source).title == "Guide — Tool 1.0 documentation"
+  expect outline(source) == ["# []", "#guide [Guide] Run tool.", "#setup [1. Setup] Needs: Linux"]
+}
+
 test "an empty page has just a top" { expect read_page("") == Page { sections: [Section {}] } }
 
 test "an anchor may be on a heading, inside it or just before it" {

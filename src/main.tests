@@ -78,13 +78,16 @@ test "an admin creates, lists and revokes a key, whose text is shown only once" 
   })
 }
 
-test "neither a stranger nor a key can manage keys, and a session needs the password" {
+test "neither a stranger nor a key can use an admin's routes, and a new key needs the password" {
   with_server(() => {
     ann = admin()
     key = create_key(ann)
+    change = `{"password":"a long password","new_password":"a better password"}`
     for client in [anonymous(), holder_of(key)] {
       expect create_key(client).status() == 401
       expect client.get("/keys").status() == 401
+      expect client.post("/logout", "").status() == 401
+      expect client.post("/password", change).status() == 401
       expect client.delete("/keys/{key.text_at("id")}").status() == 401
     }
 
@@ -118,6 +121,25 @@ test "an upload replaces the site, and survives a power failure" {
     start([])
     expect page_count() == 2 and find("fou") == ["/d#"] and find("one").is_empty()
     expect upload(job, []).status() == 200 and page_count() == 0
+  })
+}
+
+test "a form that curl wrote is read" {
+  boundary = "------------------------7d8dce7dc76c2da1"
+  lines: List<Text> = [
+    "--{boundary}",
+    `Content-Disposition: form-data; name="/café/a %22b%22.html"; filename="setup.html"`,
+    "Content-Type: text/html",
+    "",
+    "<h2 id=a>Setup</h2>\n",
+    "--{boundary}--",
+    "",
+  ]
+
+  with_server(() => {
+    job = build_job().with_header("content-type", "multipart/form-data; boundary={boundary}")
+    expect job.call_with_bytes("PUT", "/pages", lines.join("\r\n")).status() == 200
+    expect find("setup") == [`/café/a "b".html#a`]
   })
 }
 
