@@ -111,7 +111,6 @@ pub fn Shard.new(site: Site, group: WordGroup) -> Shard {
 
   prove every number, place in places.items { made.shows(number, site, place) }
   prove made.is_wholly_from(site)
-  prove made.lists(site, ranked)
   proof index.one_group_is_enough(group, site)
   proof lists_the_matches(made, site, group.key, ranked)
   made
