@@ -14,6 +14,20 @@
   takes more than CORS, because the server library won't send such a page a compressed copy.
 - **Does a menu count as text between an anchor and its heading?** It's taken not to, since it isn't
   indexed. So in `<div id="x"><nav>…</nav><h2>`, the heading gets `x`, which leads to the menu's top.
+  Otherwise it would get the anchor of the section above, which is further from it.
+- **Should what's hidden count?** It's taken to, since a closed tab's text is hidden too, and style
+  sheets aren't uploaded. So text that's `hidden`, a picture's description and a video's fallback are
+  indexed. An id on something that's never drawn, such as an SVG `<symbol>` or a hidden input, can be
+  a heading's anchor, though a browser may not scroll to it.
+- **How closely must broken HTML be read as a browser reads it?** Only the rules below are followed.
+  A menu that's left open between a table's rows, or in an `<option>`, hides the rest of that table
+  or list. `</form>` ends what's open inside it, and an `<svg>` that's left open can cost a later
+  `<a name>` its anchor. Matching a browser everywhere takes a whole HTML parser.
+- **Could a page's author be hostile?** They're taken not to be. An upload with the same 96-bit id as
+  the site that's served keeps that build until the next start. Making two such sites on purpose
+  takes about 2^48 hashes. A longer id would rule that out, and change every build's id.
+- **How is an admin removed?** None can be. A new `ADMIN_NAME` adds another, and a new
+  `ADMIN_PASSWORD` doesn't change an existing admin's, so someone who has left can still make keys.
 
 ## Rules that must always hold
 1. Every term is in exactly one shard, the one that my browser computes from its first letters.
@@ -32,9 +46,11 @@
 - A page that has a `<main>` or a `role="main"` is indexed only in those elements, however many it
   has, and in its `<title>`, even if a menu is open around them. Scripts, styles, templates, frames,
   `<noscript>`, `<noframes>`, `<noembed>`, navigation and attributes such as `alt` are never indexed.
-- An element that isn't closed ends where a browser would end it: with its parent, or at the next
-  block, list item, cell, link, heading or button. An end tag that a browser would ignore is ignored.
-  Nothing is moved, as a browser moves stray text out of a table.
+- A `role` counts only if it's exactly `main` or `navigation`.
+- An element that isn't closed ends with its parent, or where a browser would end it at the next
+  block, list item, cell, link, heading or button. An end tag is ignored if nothing is open for it,
+  or if a browser wouldn't let it close what's in the way. Nothing is moved, as a browser moves stray
+  text out of a table.
 - Blocks, line breaks, navigation, pictures, formulas, players, frames and inputs part words, at
   both their ends. Markup such as `<b>` doesn't.
 - A heading's anchor is its own `id`, or else the first inside it, or else the last before it with no
@@ -64,7 +80,7 @@
   A bad or repeated path, a file that isn't UTF-8, or a field that isn't a file gets 400 for the whole
   upload, with its name in `field`. A form with no parts removes every page.
 - A build that needs over 3 GiB of memory, or more than the server has left, gets 413
-  `index_too_large` or 507, and the last build stays.
+  `index_too_large`, or 507 if other work holds most of the server's. The last build stays.
 - Uploads that overlap are built one at a time, and the last to be built wins.
 - An upload that gets a 5xx or no reply may still have been saved, and is then served by the next
   start at the latest. It's always safe to send again.
