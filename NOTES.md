@@ -1,33 +1,7 @@
 # Notes
 
 ## Open questions about the spec
-- **What format are the pages in?** The spec doesn't say. They're read as HTML in UTF-8, since the
-  built site is the only place where a heading's real anchor can be found. Markdown gets no anchors.
-- **How does an upload remove a page?** Each upload is the whole site, so a page that it leaves out
-  is removed. There's no partial upload.
-- **Is a run of thousands of letters a word?** "Every prefix" of an encoded key in a code sample
-  would take gigabytes. A word is taken to be its first 128 letters, both in pages and in what's
-  typed, so a longer prefix still finds it.
-- **Are the shards public?** They're taken to be, like the documentation. Anyone can read them.
-- **Do browsers fetch shards from another origin?** They're taken not to, so the service goes behind
-  the documentation site's own host name. Another origin's page can't read a shard. Allowing that
-  takes more than CORS, because the server library won't send such a page a compressed copy.
-- **Does a menu count as text between an anchor and its heading?** It's taken not to, since it isn't
-  indexed. So in `<div id="x"><nav>…</nav><h2>`, the heading gets `x`, which leads to the menu's top.
-  Otherwise it would get the anchor of the section above, which is further from it.
-- **Should what's hidden count?** It's taken to, since a closed tab's text is hidden too, and style
-  sheets aren't uploaded. So text that's `hidden`, a picture's description and a video's fallback are
-  indexed. An id on something that's never drawn, such as an SVG `<symbol>` or a hidden input, can be
-  a heading's anchor, though a browser may not scroll to it.
-- **How closely must broken HTML be read as a browser reads it?** Only the rules below are followed.
-  A menu that's left open between a table's rows, or in an `<option>`, hides the rest of that table
-  or list. `</form>` ends what's open inside it, and an `<svg>` that's left open can cost a later
-  `<a name>` its anchor. Matching a browser everywhere takes a whole HTML parser.
-- **Could a page's author be hostile?** They're taken not to be. An upload with the same 96-bit id as
-  the site that's served keeps that build until the next start. Making two such sites on purpose
-  takes about 2^48 hashes. A longer id would rule that out, and change every build's id.
-- **How is an admin removed?** None can be. A new `ADMIN_NAME` adds another, and a new
-  `ADMIN_PASSWORD` doesn't change an existing admin's, so someone who has left can still make keys.
+None.
 
 ## Rules that must always hold
 1. Every term is in exactly one shard, the one that my browser computes from its first letters.
@@ -41,8 +15,14 @@
 8. A result's anchor is either the top of the page, or an id whose first use on the page is on that
    result's heading, inside it or just before it.
 9. Putting a sign in an empty `#` link changes no anchor and no heading that's shown.
+10. Once an admin's removal is acknowledged, no password, token or key of theirs changes anything,
+    even after a crash.
+11. At least one admin always remains, even if two remove each other at once.
 
 ## Other rules
+- Pages are read as HTML in UTF-8, so Markdown gets no anchors.
+- What's hidden is indexed, such as text that's `hidden`, a picture's description and a video's
+  fallback. An id on something that's hidden can be a heading's anchor.
 - A page that has a `<main>` or a `role="main"` is indexed only in those elements, however many it
   has, and in its `<title>`, even if a menu is open around them. Scripts, styles, templates, frames,
   `<noscript>`, `<noframes>`, `<noembed>`, navigation and attributes such as `alt` are never indexed.
@@ -51,12 +31,17 @@
   block, list item, cell, link, heading or button. An end tag is ignored if nothing is open for it,
   or if a browser wouldn't let it close what's in the way. Nothing is moved, as a browser moves stray
   text out of a table.
+- Broken HTML is read by those rules alone, even where a browser differs. A menu that's left open
+  between a table's rows, or in an `<option>`, hides the rest of that table or list. `</form>` ends
+  what's open inside it, and an `<svg>` that's left open can cost a later `<a name>` its anchor.
 - Blocks, line breaks, navigation, pictures, formulas, players, frames and inputs part words, at
   both their ends. Markup such as `<b>` doesn't.
 - A heading's anchor is its own `id`, or else the first inside it, or else the last before it with no
   indexed text between. `<a name>` counts as an `id`, except in SVG, and so does either on a
   permalink, whose sign isn't text. An id that the page has already used is passed over. A heading
   that's left with none belongs to the section above it, but still ranks as a heading.
+- A menu isn't text between an anchor and its heading. So in `<div id="x"><nav>…</nav><h2>`, the
+  heading gets `x`, which leads to the menu's top.
 - An id is used once any earlier element has it, even one that isn't indexed. An id in navigation,
   outside the main content or on the main element itself is never a heading's anchor.
 - As in a browser, an `<a name>` is passed over if any element has that id, even a later one.
@@ -69,13 +54,20 @@
 - White space around a permalink's sign still parts words. What's never indexed, such as an icon's
   `<title>`, isn't part of a link's text. A link that isn't closed ends at the next link, or with the
   heading that its sign is in.
+- A word is its first 128 letters, both in pages and in what's typed, so a longer prefix finds it.
 - Accents matter, so "resume" doesn't find "résumé". Text without spaces, such as Chinese, isn't
   divided into words, so it's found only from the start of a run.
+- Anyone can read the shards, but a page from another origin can't, so the service goes behind the
+  documentation site's own host name.
 - A key that no word begins with gets an empty shard. One that no word could begin with gets 404.
 - A shard of under 1,024 bytes is sent uncompressed.
 - A page keeps the anchors and headings that it was saved with until it's uploaded again, even if a
   newer server would read its HTML differently.
 - The same pages always have the same build id, and uploading them again rebuilds nothing.
+- A build's id is a 96-bit hash, and pages' authors are trusted not to spend the 2^48 hashes that
+  would give two sites the same one. An upload with the id that's being served keeps that build
+  until the next start.
+- An upload is the whole site. There's no partial upload.
 - A path starts with one `/`, has at most 1,024 bytes, and has no `#`, `\` or ASCII control character.
   A bad or repeated path, a file that isn't UTF-8, or a field that isn't a file gets 400 for the whole
   upload, with its name in `field`. A form with no parts removes every page.
@@ -86,3 +78,10 @@
   start at the latest. It's always safe to send again.
 - Keys belong to the site. Any admin can revoke any key, a new password ends none, and a key can only
   upload. An admin's session can't upload.
+- Admins are added only by the settings. A new `ADMIN_NAME` adds another, and a new `ADMIN_PASSWORD`
+  doesn't change an existing admin's. A removed admin's name can't be used again, in any letter case.
+- Admins are listed by name, ignoring letter case.
+- Any admin may remove any other, and always gives their own password. A wrong password gets 403,
+  then an id that's no admin's 404, and the caller's own 409. A refusal removes and revokes nothing.
+- A removal revokes every key that the admin made, and an upload that's under way with one saves
+  nothing. Their login gets 401, like an unknown name's. What they uploaded earlier stays.
