@@ -1,6 +1,7 @@
 // Admins log in with a password, and manage the keys that the build job signs in with. Nobody can
 // sign up: members come only from the server's settings, so each one is an admin.
 import json { Json }
+import unicode
 import server/account
 import server/api_keys
 import server/http { Anyone, NoLimit, Request, Response, SignedIn }
@@ -14,6 +15,7 @@ const site_team = "site"
 
 pub fn add_routes(edit router: http.Router<Text>) {
   router.write("POST /logout", log_out)
+  router.read("GET /admins", list_admins)
   router.read("GET /keys", list_keys)
   router.write("DELETE /keys/:id", revoke_key)
 
@@ -40,6 +42,14 @@ fn change_password(admin: SignedIn<Text>, request: Request, form: NewPassword) -
   members.new_password(request, admin, form.password, form.new_password, database, (_, member) => {
     member.to_response()
   })
+}
+
+data Admin { id: Text, name: Text }
+data AdminList is Json { admins: List<Admin> }
+
+fn list_admins(_: SignedIn<Text>) -> AdminList {
+  admins = database.members().list().items.map(it => Admin { id: it.id, name: it.name })
+  AdminList { admins: admins.sorted_by(it => unicode.name_key(it.name)) }
 }
 
 data NewKey is Json { label: Text, password: account.Password }

@@ -16,11 +16,18 @@ fn with_server(scene: fn()) {
   scenarios.run(main, settings: ["ADMIN_NAME=ann", "ADMIN_PASSWORD=a long password"], scene)
 }
 
-fn log_in(password: Str) -> Reply {
-  anonymous().post("/login", json.object().put("name", "ann").put("password", password).finish())
+fn log_in(password: Str, name: Str = "ann") -> Reply {
+  anonymous().post("/login", json.object().put("name", name).put("password", password).finish())
 }
 
-fn admin() -> TestClient { as_user("ann").with_login(log_in("a long password")) }
+fn admin(name: Str = "ann") -> TestClient {
+  as_user(name).with_login(log_in("a long password", name))
+}
+
+fn add_admin(name: Str) -> TestClient {
+  start(["ADMIN_NAME={name}"])
+  admin(name)
+}
 
 fn create_key(by: TestClient) -> Reply {
   by.post("/keys", `{"label":"CI","password":"a long password"}`)
@@ -86,6 +93,7 @@ test "neither a stranger nor a key can use an admin's routes, and a new key need
     for client in [anonymous(), holder_of(key)] {
       expect create_key(client).status() == 401
       expect client.get("/keys").status() == 401
+      expect client.get("/admins").status() == 401
       expect client.post("/logout", "").status() == 401
       expect client.post("/password", change).status() == 401
       expect client.delete("/keys/{key.text_at("id")}").status() == 401
@@ -109,6 +117,24 @@ test "logging out ends a session, and a new password ends them all but keeps the
     expect log_in("a long password").status() == 401
     expect as_user("ann").with_login(log_in("a better password")).get("/keys").int_at("keys.size")
       == 1
+  })
+}
+
+fn admin_names(by: TestClient) -> List<Text> {
+  listed = by.get("/admins")
+  List.filled_by(listed.int_at("admins.size"), at => listed.text_at("admins.{at}.name"))
+}
+
+test "admins are listed by name, each with the id that their keys have as creator" {
+  with_server(() => {
+    key = create_key(admin())
+    bob = add_admin("bob")
+    expect admin_names(bob) == ["ann", "bob"]
+    expect bob.get("/admins").json_at("admins.0")
+      == json.object().put("id", key.text_at("creator")).put("name", "ann").finish()
+
+    for name in ["Cy", "abe"] { _ = add_admin(name) }
+    expect admin_names(bob) == ["abe", "ann", "bob", "Cy"]
   })
 }
 
