@@ -1,5 +1,6 @@
-// Admins log in with a password, and manage the keys that the build job signs in with. Nobody can
-// sign up: members come only from the server's settings, so each one is an admin.
+// Admins log in with a password, manage the keys that the build job signs in with, and remove each
+// other. Nobody can sign up: members come only from the server's settings, so each one is an admin.
+import error
 import json { Json }
 import unicode
 import server/account
@@ -23,6 +24,7 @@ pub fn add_routes(edit router: http.Router<Text>) {
   router.with(members.slow, group => {
     group.write("POST /login", log_in)
     group.write("POST /password", change_password)
+    group.write("POST /admins/:id/remove", remove_admin)
     group.write("POST /keys", create_key)
   })
 }
@@ -50,6 +52,29 @@ data AdminList is Json { admins: List<Admin> }
 fn list_admins(_: SignedIn<Text>) -> AdminList {
   admins = database.members().list().items.map(it => Admin { id: it.id, name: it.name })
   AdminList { admins: admins.sorted_by(it => unicode.name_key(it.name)) }
+}
+
+data Confirmation is Json { password: account.Password }
+data Removal is Json { revoked_keys: List<Text> }
+
+// The store refuses a change whose caller has been removed meanwhile, so the caller always remains.
+fn remove_admin(admin: SignedIn<Text>, request: Request, id: Str, form: Confirmation) -> Response {
+  members.confirm_password(request, admin, form.password, database)
+  database.write(request, admin, (_, tx) => {
+    _ = error.found(tx.members.get(id))
+    if id == tx.user_id {
+      fail error.new(409, "you can't remove yourself", code: "own_account")
+    }
+
+    // They saw each key that they made, and the site's keys would outlast their account.
+    revoked_keys = api_keys.list(tx.members, :team(site_team))
+      .filter(it => it.creator == id)
+      .map(it => copy it.id)
+    for key in revoked_keys { api_keys.revoke(edit tx, :team(site_team), key) }
+
+    members.remove_account(edit tx, id, members.allowed_by_app(), database)
+    http.json_of(200, Removal { revoked_keys })
+  })
 }
 
 data NewKey is Json { label: Text, password: account.Password }

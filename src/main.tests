@@ -138,6 +138,116 @@ test "admins are listed by name, each with the id that their keys have as creato
   })
 }
 
+fn id_of(name: Str, by: TestClient) -> Text {
+  at = admin_names(by).find(name) else panic("there's no such admin")
+  by.get("/admins").text_at("admins.{at}.id")
+}
+
+fn remove(by: TestClient, id: Str, password: Str = "a long password") -> Reply {
+  by.post("/admins/{id}/remove", json.object().put("password", password).finish())
+}
+
+// Two admins who are logged in, with the replies that made their live keys.
+data Handover {
+  ann: TestClient,
+  ann_id: Text,
+  anns_keys: List<Reply>,
+  bob: TestClient,
+  bobs_key: Reply,
+}
+
+// ann makes three keys, revokes the second and uploads a page. Then bob is added, and makes a key.
+fn begin_handover() -> Handover {
+  ann = admin()
+  (first, second, third) = (create_key(ann), create_key(ann), create_key(ann))
+  expect ann.delete("/keys/{second.text_at("id")}").status() == 204
+  expect upload(holder_of(first), [("/p", "<p>alpha</p>")]).status() == 200
+
+  bob = add_admin("bob")
+  Handover {
+    ann,
+    ann_id: id_of("ann", bob),
+    anns_keys: [first, third],
+    bob,
+    bobs_key: create_key(bob),
+  }
+}
+
+fn Handover.expect_ann_is_in(self) {
+  expect admin_names(@ann) == ["ann", "bob"] and @bob.get("/keys").int_at("keys.size") == 3
+  for key in @anns_keys {
+    expect upload(holder_of(key), [("/p", "<p>alpha</p>")]).status() == 200
+  }
+}
+
+fn Handover.expect_ann_is_out(self) {
+  change = `{"password":"a long password","new_password":"a better password"}`
+  expect @ann.get("/admins").status() == 401 and @ann.post("/password", change).status() == 401
+  expect create_key(@ann).status() == 401 and remove(@ann, id_of("bob", @bob)).status() == 401
+  expect @ann.delete("/keys/{@bobs_key.text_at("id")}").status() == 401
+
+  (login, strangers) = (log_in("a long password"), log_in("a long password", "zoe"))
+  expect login.status() == 401 and login.body == strangers.body
+  for key in @anns_keys { expect upload(holder_of(key), []).status() == 401 }
+
+  expect admin_names(@bob) == ["bob"] and @bob.get("/keys").int_at("keys.size") == 1
+}
+
+test "a removal that's refused removes and revokes nothing" {
+  with_server(() => {
+    team = begin_handover()
+    bob_id = id_of("bob", team.bob)
+    for id in [copy team.ann_id, "nobody", copy bob_id] {
+      expect remove(team.bob, id, "a wrong guess").status() == 403
+    }
+
+    expect remove(team.bob, "nobody").status() == 404
+    expect remove(team.bob, bob_id).status() == 409
+    expect team.bob.post("/admins/{team.ann_id}/remove", `{}`).status() == 400
+    for client in [anonymous(), holder_of(team.bobs_key)] {
+      expect remove(client, team.ann_id).status() == 401
+    }
+
+    team.expect_ann_is_in()
+  })
+}
+
+test "a removal ends the admin's password, tokens and keys, and leaves the rest as it is" {
+  with_server(() => {
+    team = begin_handover()
+    served = anonymous().get("/build").body
+    removal = remove(team.bob, team.ann_id)
+    expect removal.status() == 200
+    expect removal.json_at("revoked_keys")
+      == json.encode(team.anns_keys.map(it => it.text_at("id")))
+
+    team.expect_ann_is_out()
+    expect anonymous().get("/build").body == served and find("alpha") == ["/p#"]
+    expect upload(holder_of(team.bobs_key), []).status() == 200
+    expect remove(team.bob, team.ann_id).status() == 404
+  })
+}
+
+test "an admin may remove a newer one, who has no keys" {
+  with_server(() => {
+    ann = admin()
+    bob_id = id_of("bob", add_admin("bob"))
+    expect remove(ann, bob_id).body == `{"revoked_keys":[]}` and admin_names(ann) == ["ann"]
+  })
+}
+
+test "starting the server with a removed admin's name doesn't bring them back" {
+  with_server(() => {
+    team = begin_handover()
+    expect remove(team.bob, team.ann_id).status() == 200
+    for name in ["ann", "ANN"] {
+      kill()
+      start(["ADMIN_NAME={name}"])
+      team.expect_ann_is_out()
+    }
+  })
+}
+
 test "an upload replaces the site, and survives a power failure" {
   with_server(() => {
     job = build_job()
