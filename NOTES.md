@@ -85,3 +85,4 @@ None.
   then an id that's no admin's 404, and the caller's own 409. A refusal removes and revokes nothing.
 - A removal revokes every key that the admin made, and an upload that's under way with one saves
   nothing. Their login gets 401, like an unknown name's. What they uploaded earlier stays.
+- Any other request of theirs that's under way is refused, though it may get 403 or 503 and not 401.

@@ -72,6 +72,7 @@ fn remove_admin(admin: SignedIn<Text>, request: Request, id: Str, form: Confirma
       .map(it => copy it.id)
     for key in revoked_keys { api_keys.revoke(edit tx, :team(site_team), key) }
 
+    tx.allow_when_full()  // Otherwise they could stay by filling the server with pages.
     members.remove_account(edit tx, id, members.allowed_by_app(), database)
     http.json_of(200, Removal { revoked_keys })
   })

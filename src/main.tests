@@ -706,3 +706,130 @@ test "a job that hangs up while its upload is saved leaves what's served and wha
     expect fetch_edition("guide") == served
   })
 }
+
+test "of two admins who remove each other at once, one remains, with their keys" {
+  with_server(() => {
+    team = begin_handover()
+    bob_id = id_of("bob", team.bob)
+    set_disk_fault(:slow(20ms))
+    (by_ann, by_bob) = simulate(
+      only: [],
+      () => tasks.all(() => remove(team.ann, bob_id), () => remove(team.bob, team.ann_id)),
+    )
+
+    // The loser gets 403 if they're gone by the time that their password is checked.
+    expect [by_ann.status(), by_bob.status()].sorted()[..] is [200, 401 | 403]
+    power_loss()
+    start([])
+    if by_bob.status() == 200 { return team.expect_ann_is_out() }
+    expect admin_names(team.ann) == ["ann"] and team.ann.get("/keys").int_at("keys.size") == 2
+    expect team.bob.get("/admins").status() == 401
+  })
+}
+
+test "a token or a key that an admin gets while they're being removed ends with them" {
+  with_server(() => {
+    team = begin_handover()
+    change = `{"password":"a long password","new_password":"a better password"}`
+    path = each("/login", "/password", "/keys")
+    set_disk_fault(:slow(20ms))
+    (got, removal) = simulate(
+      only: [],
+      () => tasks.all(
+        () => match path {
+          "/login" => log_in("a long password")
+          "/password" => team.ann.post(path, change)
+          else => create_key(team.ann)
+        },
+        () => remove(team.bob, team.ann_id),
+      ),
+    )
+
+    expect removal.status() == 200 and log_in("a better password").status() == 401
+    team.expect_ann_is_out()
+    match got.status() {
+      200 => expect as_user("ann").with_login(got).get("/admins").status() == 401
+      201 => {
+        expect removal.text_at("revoked_keys.2") == got.text_at("id")
+        expect upload(holder_of(got), []).status() == 401
+      }
+      // They were gone by the time that their password was checked, or their key was added.
+      403 => expect got.text_at("error") is "bad_password" | "not_a_member"
+      else => expect got.status() == 401
+    }
+  })
+}
+
+test "a request that's under way when its admin is removed changes nothing" {
+  with_server(() => {
+    team = begin_handover()
+    bob_id = id_of("bob", team.bob)
+    (uploaded, key, removal, _) = tasks.all(
+      () => upload(holder_of(team.anns_keys[0]).with_slow_body(10s), []),
+      () => create_key(team.ann.with_slow_body(10s)),
+      () => remove(team.ann.with_slow_body(10s), bob_id),
+      () => {
+        wait(5s)
+        expect remove(team.bob, team.ann_id).status() == 200
+      },
+    )
+
+    expect uploaded.status() == 401 and uploaded.text_at("error") == "key_ended"
+
+    // The server library gives 503 if a session ends while its request's body is arriving.
+    expect key.status() == 503 and removal.status() == 503
+    power_loss()
+    start([])
+    team.expect_ann_is_out()
+    expect find("alpha") == ["/p#"]
+  })
+}
+
+test "once a removal is acknowledged, an upload that raced it doesn't change what's served" {
+  with_server(() => {
+    team = begin_handover()
+    set_disk_fault(:slow(20ms))
+    (uploaded, served) = simulate(
+      only: [],
+      () => tasks.all(
+        () => upload(holder_of(team.anns_keys[0]), []),
+        () => {
+          expect remove(team.bob, team.ann_id).status() == 200
+          page_count()
+        },
+      ),
+    )
+
+    expect (uploaded.status(), served) is (200, 0) | (401, 1) and page_count() == served
+    power_loss()
+    start([])
+    expect page_count() == served
+  })
+}
+
+test "whatever fails, a removal takes effect whole or not at all, and lasts once it's acknowledged" {
+  with_server(() => {
+    team = begin_handover()
+    reply = simulate(() => remove(team.bob, team.ann_id))
+    power_loss()
+    start([])
+    if reply.end is not :status(200) and admin_names(team.bob).has("ann") {
+      team.expect_ann_is_in()
+    } else {
+      team.expect_ann_is_out()
+    }
+  })
+}
+
+test "a removal that the disk can't take is refused whole, and can be sent again" {
+  with_server(() => {
+    team = begin_handover()
+    set_disk_fault(:full)
+    expect remove(team.bob, team.ann_id).status() == 507
+    set_disk_fault(:ok)
+    wait(1m)
+    team.expect_ann_is_in()
+    expect remove(team.bob, team.ann_id).status() == 200
+    team.expect_ann_is_out()
+  })
+}
