@@ -8,11 +8,7 @@ import server/api_keys
 import server/http { Anyone, NoLimit, Request, Response, SignedIn }
 import server/members
 import server/verbs { Verbs }
-import ./state { database }
-
-// Keys belong to the site and not to whoever made them, so that every admin can list and revoke
-// them, and a new password doesn't stop the build job.
-const site_team = "site"
+import ./state { database, site_team }
 
 pub fn add_routes(edit router: http.Router<Text>) {
   router.write("POST /logout", log_out)

@@ -1,8 +1,13 @@
 // The stored data. Each change is synced to a log on disk before its response is sent.
+import server/api_keys
 import server/saved_state
 import server/store
 import ./page { Page }
 import ./site { Site }
+
+// Keys belong to the site and not to whoever made them, so that every admin can list and revoke
+// them, and a new password doesn't stop the build job.
+pub const site_team = "site"
 
 pub type State {
   pages: store.Table<Text, Page> = store.Table(),  // by path
@@ -22,6 +27,12 @@ pub State is saved_state.Stored {
     is_build_job = tx.user_id.starts_with("key:")
     same_pages = pages.all_changes(before.pages, (_, was, now) => was == now)
     tx.guard_rule("only a build job changes pages", is_build_job or same_pages)
+
+    tx.guard_rule("an admin remains", not tx.members.list(limit: 1).items.is_empty())
+
+    keys_have_admins = api_keys.list(tx.members, :team(site_team))
+      .all(key => key.creator is some(id) and tx.members.get(id) is not none)
+    tx.guard_rule("no key outlasts the admin who made it", keys_have_admins)
   }
 }
 
