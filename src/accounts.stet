@@ -8,6 +8,7 @@ import server/api_keys
 import server/http { Anyone, NoLimit, Request, Response, SignedIn }
 import server/members
 import server/verbs { Verbs }
+import ./live
 import ./state { database, site_team }
 
 pub fn add_routes(edit router: http.Router<Text>) {
@@ -53,11 +54,14 @@ fn list_admins(_: SignedIn<Text>) -> AdminList {
 data Confirmation is Json { password: account.Password }
 data Removal is Json { revoked_keys: List<Text> }
 
-// The store refuses a change whose caller has been removed meanwhile, so the caller always remains.
 fn remove_admin(admin: SignedIn<Text>, request: Request, id: Str, form: Confirmation) -> Response {
   members.confirm_password(request, admin, form.password, database)
-  database.write(request, admin, (_, tx) => {
+
+  // If one of their keys has just saved an upload, readers get it before this is acknowledged.
+  live.between_switches(() => database.write(request, admin, (_, tx) => {
     _ = error.found(tx.members.get(id))
+
+    // The store refuses a change whose caller has been removed meanwhile, so the caller remains.
     if id == tx.user_id {
       fail error.new(409, "you can't remove yourself", code: "own_account")
     }
@@ -71,7 +75,7 @@ fn remove_admin(admin: SignedIn<Text>, request: Request, id: Str, form: Confirma
     tx.allow_when_full()  // Otherwise they could stay by filling the server with pages.
     members.remove_account(edit tx, id, members.allowed_by_app(), database)
     http.json_of(200, Removal { revoked_keys })
-  })
+  }))
 }
 
 data NewKey is Json { label: Text, password: account.Password }

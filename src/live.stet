@@ -69,15 +69,22 @@ fn publish_saving(uploaded: Site, save: fn() fails error.Error) -> Frozen<Build>
     next = if last.id == uploaded.id { last } else { build_within(uploaded, max_build_bytes) }
 
     // A job that hangs up now mustn't leave its pages saved but not served.
-    tasks.uncanceled(5m, () => {
+    tasks.uncanceled(5m, () => between_switches(() => {
       save()
       _ = Live.switch_to(next)
-    })
+    }))
 
     next
   })
 
   published else fail error.unavailable("the upload was canceled")
+}
+
+// Runs `step` at a time when no upload is between being saved and being served. That may wait for
+// a save, but never for a build.
+pub fn between_switches<T: Owned>(step: fn() -> T fails error.Error) -> T {
+  slots.run_when_free("switch", () => 1, forever, step)
+    else fail error.unavailable("the request was canceled")
 }
 
 fn build_within(uploaded: Site, max_bytes: Size) -> Frozen<Build> {

@@ -58,3 +58,23 @@ test "however uploads race, a reader gets the saved sites in their order, and en
     expect saved.last() == Live.current().id
   }
 }
+
+test "between switches, the site that was saved last is the one that's served"
+    with Saved = FakeStore {} {
+  (first, second) = (edition("/first"), edition("/second"))
+  Saved.add(first.id)
+  with Live = LiveBuild { build: Frozen.of(Build(first)) } {
+    _ = tasks.all(
+      () => publish_saving(second, () => {
+        Saved.add(second.id)
+        _ = tasks.sleep(2s)
+      }),
+      () => {
+        _ = tasks.sleep(1s)
+        between_switches(() => {
+          expect Saved.ids.last() == second.id and Live.current().id == second.id
+        })
+      },
+    )
+  }
+}
