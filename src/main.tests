@@ -400,6 +400,26 @@ test "a result doesn't link to a name that a later element has as its id" {
   })
 }
 
+test "a result doesn't link to a picture, a part of one or a hidden input" {
+  page = each(
+    `<h2><svg><defs><clipPath id="clip0"/></defs></svg>Setup<a id="setup"></a></h2>`,
+    `<p>Hello</p><section id="setup"><svg id="sheet"><symbol id="icon"></symbol></svg><h2>Setup</h2></section>`,
+    `<p>Hello</p><a id="setup"></a><input type="HIDDEN" id="token"><h2>Setup</h2>`,
+    `<p>Hello</p><input type="checkbox" id="setup"><h2>Setup</h2>`,
+  )
+  with_server(() => { expect places_found(page, "setup") == [("setup", "Setup")] })
+}
+
+test "an id in a picture still counts as used" {
+  with_server(() => {
+    page = """
+      <h2 id="intro">Intro</h2><p>Hello</p>
+      <svg><symbol id="setup"></symbol></svg><h2 id="setup">Setup</h2>
+      """
+    expect places_found(page, "setup") == [("intro", "Intro")]
+  })
+}
+
 test "a result shows its heading without a permalink's sign, but with any other link's text" {
   with_server(() => {
     signs = """
