@@ -29,6 +29,13 @@ table Gap  | html: Str          | is_text: Bool {
 // These have a box of their own, so any text in one is apart from the text around it.
 type Inset = svg | math | video | audio | canvas | object | meter | progress | textarea
 
+table Input | kind: Str  | is_hidden: Bool {
+  hidden    | "hidden"   | true
+  capitals  | "HiDDEN"   | true
+  checkbox  | "checkbox" | false
+  unknown   | "hidden "  | false
+}
+
 // What becomes of an element's contents. Those that are `unseen` or `framed` are no part of the
 // page.
 type Contents = indexed | navigation | unseen | framed
@@ -67,10 +74,30 @@ type Id = a | b | c | d | e | f  // With so few, a page often repeats one.
 // Only a link's `name` is an anchor, though any element may have one.
 data Element { kind: Kind, id: Id?, name: Id?, children: List<Node>, is_left_open: Bool }
 
+// An <svg>, with shapes on either side of the HTML that it holds.
+data Picture {
+  id: Id?,
+  shapes_before: List<Shape>,
+  children: List<Node>,
+  shapes_after: List<Shape>,
+}
+
+data Shape { kind: ShapeKind, id: Id? }
+
+// ID stands for where its id goes.
+table ShapeKind | html: Str {
+  path          | "<path ID />"
+  clip          | "<defs><clipPath ID></clipPath></defs>"
+  inner         | "<svg ID><g/></svg>"
+  described     | "<desc><span ID></span></desc>"
+}
+
 type Node =
   | letters(Letters)
   | gap(Gap)
-  | inset(Inset, Letters)
+  | inset(Inset, Id?, Letters)
+  | input(Input, Id?)
+  | picture(Picture)
   | comment
   | permalink(Id?)
   | element(Element)
@@ -91,12 +118,14 @@ fn draw_id(edit rng: random.Rng) -> Id? {
 }
 
 fn draw_nodes(edit rng: random.Rng, around: [Kind]) -> List<Node> {
-  List.filled_by(rng.below(max(7 - around.size * 2, 3)), _ => match rng.below(13) {
+  List.filled_by(rng.below(max(7 - around.size * 2, 3)), _ => match rng.below(15) {
     0..=3 => :letters(pick(edit rng, Letters.all))
     4 => :gap(pick(edit rng, Gap.all))
     5 if around.all(it => it.element != "a") => :permalink(draw_id(edit rng))
     6..=11 if around.size < 5 => :element(draw_element(edit rng, around))
-    12 => :inset(pick(edit rng, Inset.all), pick(edit rng, Letters.all))
+    12 => :inset(pick(edit rng, Inset.all), draw_id(edit rng), pick(edit rng, Letters.all))
+    13 => :input(pick(edit rng, Input.all), draw_id(edit rng))
+    14 if around.size < 5 => :picture(draw_picture(edit rng, around))
     else => :comment
   })
 }
@@ -108,6 +137,22 @@ fn draw_element(edit rng: random.Rng, around: [Kind]) -> Element {
   (id, name) = (draw_id(edit rng), draw_id(edit rng))
   children = draw_nodes(edit rng, around + [kind])
   Element { kind, id, name, children, is_left_open: rng.below(2) == 0 }
+}
+
+fn draw_shapes(edit rng: random.Rng) -> List<Shape> {
+  List.filled_by(rng.below(3), _ => Shape {
+    kind: pick(edit rng, ShapeKind.all),
+    id: draw_id(edit rng),
+  })
+}
+
+fn draw_picture(edit rng: random.Rng, around: [Kind]) -> Picture {
+  Picture {
+    id: draw_id(edit rng),
+    shapes_before: draw_shapes(edit rng),
+    children: draw_nodes(edit rng, around + [Kind.span]),
+    shapes_after: draw_shapes(edit rng),
+  }
 }
 
 fn attribute(name: Str, id: Id?) -> Text {
@@ -139,7 +184,9 @@ fn html_of(nodes: [Node], after: Next) -> Text {
     .filled_by(nodes.size, at => match nodes[at] {
       :letters(it) => copy it.html
       :gap(it) => copy it.html
-      :inset(it, letters) => "<{it.name}>{letters.html}</{it.name}>"
+      :inset(it, id, letters) => "<{it.name}{attribute("id", id)}>{letters.html}</{it.name}>"
+      :input(it, id) => "<input type='{it.kind}'{attribute("id", id)}>"
+      :picture(it) => it.html()
       :comment => "<!-- left -->"
       :permalink(id) => "<a href=#top{attribute("id", id)}>¶</a>"
       :element(it) => it.html(match nodes.get(at + 1) {
@@ -157,13 +204,25 @@ fn Element.html(self, next: Next) -> Text {
   "{start}{html_of(@children, :parents_end(@kind))}</{@kind.element}>"
 }
 
+fn Shape.html(self) -> Text { @kind.html.replace("ID", attribute("id", @id)) }
+
+fn Picture.html(self) -> Text {
+  "<svg{attribute("id", @id)}>{@shapes_before.map(it => it.html()).join("")}"
+    + "<foreignObject>{html_of(@children, :other)}</foreignObject>"
+    + "{@shapes_after.map(it => it.html()).join("")}</svg>"
+}
+
 // What a reader meets on the way down the indexed part of a page. An anchor is only met at the
-// element that it leads to.
+// element that it leads to, and only if a browser has somewhere to scroll to.
 type Sight = letters(Letters) | gap | punctuation | anchor(Id) | heading(List<Sight>)
 
 fn ids_in(nodes: [Node]) -> List<Id> {
   nodes.flat_map(node => match node {
-    :permalink(id) => [id].filter_map(it => it)
+    :permalink(id) | :inset(_, id, _) | :input(_, id) => [id].filter_map(it => it)
+    :picture(it) => {
+      shapes = it.shapes_before + it.shapes_after
+      ([it.id] + shapes.map(shape => shape.id)).filter_map(id => id) + ids_in(it.children)
+    }
     :element(it) => {
       inside = if it.kind.contents is :unseen | :framed { [] } else { ids_in(it.children) }
       [it.id].filter_map(id => id) + inside
@@ -173,7 +232,16 @@ fn ids_in(nodes: [Node]) -> List<Id> {
 }
 
 // `ids` has those of the whole page, and `used` has the anchors that have been passed so far.
-data Anchors { ids: List<Id>, used: Set<Id> = Set() }
+data Anchors { ids: List<Id>, used: Set<Id> = Set(), is_in_picture: Bool = false }
+
+// Uses the id of an element that isn't a heading, and returns what a reader meets of it.
+fn Anchors.pass(edit self, id: Id?, is_drawn: Bool) -> List<Sight> {
+  if id is some(it) and @used.add(it) and is_drawn and not @is_in_picture {
+    [:anchor(it)]
+  } else {
+    []
+  }
+}
 
 fn sights_of(nodes: [Node], edit anchors: Anchors) -> List<Sight> {
   var sights = List<Sight>()
@@ -181,14 +249,29 @@ fn sights_of(nodes: [Node], edit anchors: Anchors) -> List<Sight> {
     match node {
       :letters(it) => sights.push(:letters(it))
       :gap(it) => sights.push(if it.is_text { :punctuation } else { :gap })
-      :inset(_, letters) => sights.append([:gap, :letters(letters), :gap])
+      :inset(it, id, letters) => {
+        sights.append(anchors.pass(id, is_drawn: it is not :svg))
+        sights.append([:gap, :letters(letters), :gap])
+      }
+      :input(it, id) => sights.append(anchors.pass(id, is_drawn: not it.is_hidden) + [Sight.gap])
+      :picture(it) => sights.append(it.sights(edit anchors))
       :comment => {}
-      :permalink(id) => if id is some(it) and anchors.used.add(it) { sights.push(:anchor(it)) }
+      :permalink(id) => sights.append(anchors.pass(id, is_drawn: true))
       :element(it) => sights.append(it.sights(edit anchors))
     }
   }
 
   sights
+}
+
+fn Picture.sights(self, edit anchors: Anchors) -> List<Sight> {
+  _ = anchors.pass(@id, is_drawn: false)
+  for shape in @shapes_before { _ = anchors.pass(shape.id, is_drawn: false) }
+  was_in_picture = replace(edit anchors.is_in_picture, true)
+  inside = sights_of(@children, edit anchors)
+  anchors.is_in_picture = was_in_picture
+  for shape in @shapes_after { _ = anchors.pass(shape.id, is_drawn: false) }
+  [Sight.gap] + inside + [Sight.gap]
 }
 
 fn Element.sights(self, edit anchors: Anchors) -> List<Sight> {
@@ -198,8 +281,8 @@ fn Element.sights(self, edit anchors: Anchors) -> List<Sight> {
   if @kind.contents is :unseen { return [] }
   if @kind.contents is :framed { return [:gap] }
 
-  inside =
-    first_uses.first_items(1).map(id => Sight.anchor(id)) + sights_of(@children, edit anchors)
+  own = if @kind.is_heading() or not anchors.is_in_picture { first_uses.first() } else { none }
+  inside = [own].filter_map(id => Sight.anchor(try id)) + sights_of(@children, edit anchors)
   if @kind.contents is :navigation {
     [:gap]
   } else if @kind.is_heading() {
