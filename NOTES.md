@@ -22,7 +22,7 @@ None.
 ## Other rules
 - Pages are read as HTML in UTF-8, so Markdown gets no anchors.
 - What's hidden is indexed, such as text that's `hidden`, a picture's description and a video's
-  fallback. An id on something that's hidden can be a heading's anchor.
+  fallback.
 - A page that has a `<main>` or a `role="main"` is indexed only in those elements, however many it
   has, and in its `<title>`, even if a menu is open around them. Scripts, styles, templates, frames,
   `<noscript>`, `<noframes>`, `<noembed>`, navigation and attributes such as `alt` are never indexed.
@@ -44,6 +44,9 @@ None.
   heading gets `x`, which leads to the menu's top.
 - An id is used once any earlier element has it, even one that isn't indexed. An id in navigation,
   outside the main content or on the main element itself is never a heading's anchor.
+- An id on an `<svg>`, inside one or on a hidden `<input>` is used too, but is never a heading's
+  anchor unless it's that heading's own. Nor is an `<a name>` in an `<svg>`. For this rule, an `<svg>`
+  ends early where a browser ends it, at HTML such as `<p>` that it can't hold.
 - As in a browser, an `<a name>` is passed over if any element has that id, even a later one.
 - What's inside a template, a `<noscript>` or a frame is no part of the page. It uses no id, and
   isn't the page's title or main content. Those elements' own ids are used like any other.

@@ -3,7 +3,7 @@ import html { Tag, Token }
 import unicode
 import ./html_nesting { is_heading, is_link }
 import ./html_sections {
-  anchors_of, is_embedded, is_section_at, leads_to, sections_of, starts_heading, tidy,
+  Anchors, anchors_of, is_embedded, is_section_at, leads_to, sections_of, starts_heading, tidy,
 }
 import ./page { Page, Section }
 
@@ -29,7 +29,7 @@ pub fn read_page(source: Str) -> Page {
 
   // A link leads to its element whether or not that's indexed, so anchors are found first.
   tokens = page_tokens(source)
-  (title, anchors) = (title_of(tokens), anchors_of(tokens))
+  (title, anchors) = (title_of(tokens), drawn_anchors(tokens))
   Page { title, sections: sections_of(indexed(tokens), anchors) }
 }
 
@@ -44,6 +44,41 @@ fn page_tokens(source: Str) -> List<Token> {
   }
 
   tokens
+}
+
+// Leaves out the anchors that a browser may have nowhere to scroll to, unless they're a heading's.
+fn drawn_anchors(tokens: [Token]) -> Anchors {
+  var anchors = anchors_of(tokens), picture_end = 0
+  for at, token in tokens {
+    :start(tag) = token else continue
+    if at >= picture_end and tag.name == "svg" { picture_end = at + picture_size(tokens[at..]) }
+    if (at < picture_end or is_hidden_input(tag)) and not is_heading(tag.name) {
+      _ = anchors.swap_remove(at)
+    }
+  }
+
+  anchors
+}
+
+fn is_hidden_input(tag: Tag) -> Bool {
+  tag.name == "input" and tag.get("type") is some(kind) and kind.equals_no_case_ascii("hidden")
+}
+
+// The parts of an <svg> that may have HTML inside them.
+const html_holders: List<Text> = ["foreignobject", "desc", "title"]
+
+// Returns how many of `tokens` belong to the <svg> that they begin with. As in a browser, it ends
+// early at an HTML element that it can't hold.
+fn picture_size(tokens: [Token]) -> Int {
+  var depth = 0, open_holders = 0
+  for at, token in tokens {
+    if at > 0 and open_holders == 0 and token is :start(tag) and not tag.foreign { return at }
+    open_holders += html_holders.sum(name => depth_change(token, name))
+    depth += depth_change(token, "svg")
+    if depth == 0 { return at + 1 }
+  }
+
+  tokens.size
 }
 
 // Blanks what isn't indexed. Each of the other tokens keeps its position.

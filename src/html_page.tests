@@ -89,6 +89,37 @@ test "the name of a link in a picture isn't an anchor, as in a browser" {
   expect outline("<svg><a name=a></a></svg><h2>Setup</h2>") == ["# [Setup]"]
 }
 
+test "a picture that's left open takes no anchor from what a browser puts after it" {
+  source = each(
+    "<svg><g id=b><section><div id=a><h2>Setup</h2>",
+    "<div><svg><g id=b></div><section id=a><h2>Setup</h2>",
+    "<svg><title></title><g id=b><h2><a id=a></a>Setup</h2>",
+    "<svg></p><a id=a></a><svg id=b></svg><h2>Setup</h2>",
+  )
+  expect outline(source) == ["# []", "#a [Setup]"]
+}
+
+test "in a picture, only a heading's own id is an anchor, even if the main content is there" {
+  inside = "<main><a id=a></a><h2><a name=b></a>One</h2><h2 id=c>Two</h2></main>"
+  expect outline("<svg><foreignObject>{inside}</foreignObject></svg>") == ["# [One]", "#c [Two]"]
+}
+
+test "an id on anything else that's hidden is still an anchor" {
+  hidden = each(
+    "<div hidden id=a></div>",
+    "<input hidden id=a>",
+    "<button type=hidden id=a></button>",
+    "<math><mphantom id=a></mphantom></math>",
+  )
+  expect outline("{hidden}<h2>Setup</h2>") == ["# []", "#a [Setup]"]
+}
+
+// If each picture were searched to its end tag, this would take billions of steps.
+test "a page of pictures that are left open takes no longer than its size warrants" {
+  pictures = each("<svg>", "<svg><b>", "<svg><desc>").repeat(50_000)
+  expect outline("{pictures}<h2 id=a>Setup") == ["# []", "#a [Setup]"]
+}
+
 test "a title or main content that's no part of the page isn't taken for the page's" {
   name = each("template", "noscript", "iframe")
   inert = "<{name}><title>Other</title><main><h2 id=a>Other</h2></main></{name}>"
