@@ -55,6 +55,10 @@ data Confirmation is Json { password: account.Password }
 data Removal is Json { revoked_keys: List<Text> }
 
 fn remove_admin(admin: SignedIn<Text>, request: Request, id: Str, form: Confirmation) -> Response {
+  claim before members.remove_account(_, removed, _, _) {
+    removed == id and members.confirm_password returned _
+  }
+
   members.confirm_password(request, admin, form.password, database)
 
   // If one of their keys has just saved an upload, readers get it before this is acknowledged.

@@ -48,11 +48,16 @@ fn page_tokens(source: Str) -> List<Token> {
 
 // Leaves out the anchors that a browser may have nowhere to scroll to, unless they're a heading's.
 fn drawn_anchors(tokens: [Token]) -> Anchors {
+  claim every at, anchor in result { leads_to(tokens, anchor, at) }
+  claim every at: Size, anchor: Text {
+    if leads_to(tokens, anchor, at) and starts_heading(tokens[at]) { result.has(at) }
+  }
+
   var anchors = anchors_of(tokens), picture_end = 0
   for at, token in tokens {
     :start(tag) = token else continue
     if at >= picture_end and tag.name == "svg" { picture_end = at + picture_size(tokens[at..]) }
-    if (at < picture_end or is_hidden_input(tag)) and not is_heading(tag.name) {
+    if (at < picture_end or is_hidden_input(tag)) and not starts_heading(token) {
       _ = anchors.swap_remove(at)
     }
   }
