@@ -1,13 +1,15 @@
 #!/usr/bin/env python3
 """Runs README.md's command for uploading a folder, as it's written there, against the built server."""
+import itertools
 import json
 import os
 import shutil
+import string
 import subprocess
 import sys
 import textwrap
 from pathlib import Path
-from urllib.parse import unquote
+from urllib.parse import unquote, urlsplit
 from urllib.request import ProxyHandler, Request, build_opener
 
 README = Path(__file__).resolve().parent.parent / "README.md"
@@ -55,6 +57,22 @@ def check_examples(key):
     assert [unquote(paths[name]) for name in names] == ["/" + name for name in names], paths
 
 
+def check_any_names(key):
+    """Tries each pair of signs at the start, middle and end of a name, and in a folder's."""
+    special = '%?#,;=" '
+    # No path may have a backslash. The longer ones mean something to curl, or in a form.
+    signs = [sign for sign in string.punctuation + " é" if sign not in "/\\"] + ["%22", "%0A", "%2F", ";type=", "=@"]
+    pairs = [first + second for first, second in itertools.product(signs, repeat=2)]
+    names = [name for it in pairs for name in [f"{it}a.html", f"a{it}b{it}.html", f"{it}d{it}/a.html"]]
+    names = [name for name in names if not name.startswith(".")]  # As in any glob, those are hidden.
+
+    paths = upload(names, key)
+    for name in names:
+        link = urlsplit(paths[name] + "#anchor")
+        assert (unquote(link.path), link.query, link.fragment) == ("/" + name, "", "anchor"), (name, paths[name])
+        assert paths[name] == "/" + name or any(sign in name for sign in special), (name, paths[name])
+
+
 def main():
     if not shutil.which("bash") or not shutil.which("curl"):
         Path(os.environ["SKIP_FILE"]).write_text("README.md's command needs bash and curl")
@@ -66,6 +84,7 @@ def main():
         assert server.stdout.readline().startswith(b"ready"), "the server didn't start"
         token = call("/login", LOGIN)["token"]
         key = call("/keys", {"label": "CI", "password": LOGIN["password"]}, token)["key"]
+        check_any_names(key)
         check_examples(key)
     finally:
         server.kill()
