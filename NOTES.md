@@ -21,8 +21,7 @@ None.
 
 ## Other rules
 - Pages are read as HTML in UTF-8, so Markdown gets no anchors.
-- What's hidden is indexed, such as text that's `hidden`, a picture's description and a video's
-  fallback.
+- What's hidden is indexed, such as `hidden` text, a picture's description and a video's fallback.
 - A page that has a `<main>` or a `role="main"` is indexed only in those elements, however many it
   has, and in its `<title>`, even if a menu is open around them. Scripts, styles, templates, frames,
   `<noscript>`, `<noframes>`, `<noembed>`, navigation and attributes such as `alt` are never indexed.
