@@ -5,8 +5,8 @@ None.
 
 ## Rules that must always hold
 1. Every term is in exactly one shard, the one that my browser computes from its first letters.
-2. Every term that finds a place is a prefix of a word there, and has at least three letters. Every
-   such prefix finds it.
+2. A term finds a place exactly when it's a prefix, of three letters or more, of a word or a part
+   there.
 3. A page that an upload removed is in no shard after the rebuild.
 4. I'm never sent a shard that mixes two builds.
 5. Only a build job with a live key changes the index.
@@ -18,6 +18,10 @@ None.
 10. Once an admin's removal is acknowledged, no password, token or key of theirs changes anything,
     even after a crash.
 11. At least one admin always remains, even if two remove each other at once.
+12. A term's places are in the order of their scores, with title matches above heading matches, and
+    those above the body's.
+13. A search gives exactly the places that all of its words find in one build, even while uploads
+    are going on.
 
 ## Other rules
 - Pages are read as HTML in UTF-8, so Markdown gets no anchors.
@@ -50,8 +54,16 @@ None.
 - What's inside a template, a `<noscript>` or a frame is no part of the page. It uses no id, and
   isn't the page's title or main content. Those elements' own ids are used like any other.
 - The top of a page has the anchor "", and is where its title's words are found.
-- Places are ranked by their count of matches in the title, then in headings, then in the body. Ties
-  go by path, and then down the page.
+- Places with the same score for a term go by path, and then down the page.
+- A word counts once toward a score, however many of its parts match. A part isn't counted as a word.
+- A score comes from all of a title or a heading, even if a shard shows only its start. A place's
+  body is all of its text but the headings, including what's under one that has no anchor.
+- Words are divided into parts after NFC. A mark that's left is neither a capital nor a small letter,
+  so no part begins just after one. Nor is a title-case letter such as ǅ a capital.
+- A search's first word, whose order settles ties, is its first of three letters or more. Words that
+  are the same once they're lowered and cut to 128 letters count once.
+- If a search's shards name different builds, it fetches all of them again at once. A fetch that
+  fails isn't tried again, and a search has no time limit of its own.
 - A shard shows the first 200 bytes of a title or a heading, without a permalink's sign such as ¶.
 - White space around a permalink's sign still parts words. What's never indexed, such as an icon's
   `<title>`, isn't part of a link's text. A link that isn't closed ends at the next link, or with the
@@ -65,7 +77,8 @@ None.
 - A shard of under 1,024 bytes is sent uncompressed.
 - A page keeps the anchors and headings that it was saved with until it's uploaded again, even if a
   newer server would read its HTML differently.
-- The same pages always have the same build id, and uploading them again rebuilds nothing.
+- The same pages always have the same build id, even on a newer server that makes other shards from
+  them, and uploading them again rebuilds nothing.
 - A build's id is a 96-bit hash, and pages' authors are trusted not to spend the 2^48 hashes that
   would give two sites the same one. An upload with the id that's being served keeps that build
   until the next start.
