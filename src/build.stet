@@ -57,8 +57,8 @@ pub fn Build.new(site: Site) -> Build {
   claim result.id == site.id
   claim result.site == site
 
-  groups = Index(site).groups
-  shards = parallel.map(groups.keys(), key => (copy key, KeptShard(Shard(site, groups[key]))))
+  indexed = Index(site)
+  shards = parallel.map(indexed.keys(), key => (copy key, KeptShard(Shard(site, indexed, key))))
   Build {
     id: site.id,
     site: proof_only(site),

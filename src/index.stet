@@ -24,17 +24,20 @@ spec fn lists(table: Table, letters: Letters, place: Place) -> Bool {
   table.get(letters) is some(occurrences) and occurrences.has(place)
 }
 
-// The words that begin with one key. Their prefixes take several times the memory, so those are
-// only worked out for one shard at a time.
-pub type WordGroup { pub readonly key: Letters, words: Table = Map() }
-  claim every word, _ in @words { word.size >= 3 and word[..3] == @key }
+// The positions in a table of the words that have terms under each key.
+type Groups = Map<Letters, Set<Size>>
 
-pub type Index { pub readonly groups: Map<Letters, WordGroup> = Map() }
-  claim every key, group in @groups { group.key == key }
-
-pub spec fn Index.has_word(self, word: Letters, place: Place) -> Bool {
-  word.size >= 3 and @groups.get(word[..3]) is some(group) and lists(group.words, word, place)
+spec fn is_grouping(groups: Groups, words: Table) -> Bool {
+  every key: Letters, number: Size {
+    (groups.get(key) is some(group) and group.has(number))
+      == (number < words.size and has_key(words.key_at(number), key))
+  }
 }
+
+// Only words are kept. Their prefixes take several times the memory, so those are only worked out
+// for one shard at a time.
+pub type Index { words: Table, groups: Groups }
+  claim is_grouping(@groups, @words)
 
 // A page's title counts as part of its first section.
 spec fn is_written(page: Page, position: Int, word: Letters) -> Bool {
@@ -54,128 +57,129 @@ pub spec fn finds(site: Site, term: [Char], place: Place) -> Bool {
   any word: Letters { is_term_of(term, word) and is_on_site(site, word, place) }
 }
 
-// The group has all of the site's words that begin with its key, and no others.
-pub spec fn WordGroup.is_of(self, site: Site) -> Bool {
-  every word: Letters, place: Place {
-    lists(@words, word, place) == (has_key(word, @key) and is_on_site(site, word, place))
-  }
+// The index has every word of the site at its place, and nothing else.
+pub spec fn Index.is_of(self, site: Site) -> Bool {
+  every word: Letters, place: Place { lists(@words, word, place) == is_on_site(site, word, place) }
 }
 
 pub fn Index.new(site: Site) -> Index {
-  // The index has every word of the site at its place, and nothing else.
-  claim every word: Letters, place: Place {
-    result.has_word(word, place) == is_on_site(site, word, place)
-  }
-
-  claim every _, group in result.groups { group.is_of(site) }
+  claim result.is_of(site)
   claim every term: Letters, place: Place {
-    if finds(site, term, place) { result.groups.has(term[..3]) }
+    if finds(site, term, place) { result.keys().has(term[..3]) }
   }
 
-  var index = Index {}
+  var words = Table()
   for number, entry in site.pages {
     invariant every word: Letters, place: Place {
-      index.has_word(word, place) == (place.page < number and is_on_site(site, word, place))
+      lists(words, word, place) == (place.page < number and is_on_site(site, word, place))
     }
 
-    index.add_page(entry.page, number)
+    add_page(edit words, entry.page, number)
   }
 
-  index
+  groups = groups_of(words)
+  Index { words, groups }
 }
 
-fn Index.add_page(edit self, page: Page, number: Size) {
+fn add_page(edit words: Table, page: Page, number: Size) {
   claim every word: Letters, place: Place {
-    @has_word(word, place)
-      == ((old self).has_word(word, place)
+    lists(words, word, place)
+      == (lists(old words, word, place)
         or (place.page == number and is_written(page, place.section, word)))
   }
 
   for position in 0..page.sections.size {
     invariant every word: Letters, place: Place {
-      @has_word(word, place)
-        == ((old self).has_word(word, place)
+      lists(words, word, place)
+        == (lists(old words, word, place)
           or (place.page == number
             and place.section < position
             and is_written(page, place.section, word)))
     }
 
-    @add_section(page, Place { page: number, section: position })
+    add_section(edit words, page, Place { page: number, section: position })
   }
 }
 
-fn Index.add_section(edit self, page: Page, at: Place) {
+fn add_section(edit words: Table, page: Page, at: Place) {
   claim every word: Letters, place: Place {
-    @has_word(word, place)
-      == ((old self).has_word(word, place) or (place == at and is_written(page, at.section, word)))
+    lists(words, word, place)
+      == (lists(old words, word, place) or (place == at and is_written(page, at.section, word)))
   }
 
   section = page.sections[at.section]
   for done, heading in section.headings {
     invariant every word: Letters, place: Place {
-      @has_word(word, place)
-        == ((old self).has_word(word, place)
+      lists(words, word, place)
+        == (lists(old words, word, place)
           or (place == at and any i in 0..done { words_in(section.headings[i]).has(word) }))
     }
 
-    @add_words(words_in(heading), at, Counts { headings: 1 })
+    add_words(edit words, words_in(heading), at, Counts { headings: 1 })
   }
 
-  if at.section == 0 { @add_words(words_in(page.title), at, Counts { title: 1 }) }
-  @add_words(words_in(section.body), at, Counts { body: 1 })
+  if at.section == 0 {
+    add_words(edit words, words_in(page.title), at, Counts { title: 1 })
+  }
+
+  add_words(edit words, words_in(section.body), at, Counts { body: 1 })
 }
 
-fn Index.add_words(edit self, found: [Letters], at: Place, each_word: Counts) {
-  proved require every word in found { word.size >= 3 }
+fn add_words(edit words: Table, found: [Letters], at: Place, each_word: Counts) {
   claim every word: Letters, place: Place {
-    @has_word(word, place)
-      == ((old self).has_word(word, place) or (place == at and found.has(word)))
+    lists(words, word, place)
+      == (lists(old words, word, place) or (place == at and found.has(word)))
   }
 
   for done, next in found {
     invariant every word: Letters, place: Place {
-      @has_word(word, place)
-        == ((old self).has_word(word, place) or (place == at and found[..done].has(word)))
+      lists(words, word, place)
+        == (lists(old words, word, place) or (place == at and found[..done].has(word)))
     }
 
-    key = key_of(next)
-    edit group = @groups.get_or_insert_by(key, () => WordGroup { key: copy key })
-    group.words.get_or_insert(next, Map()).get_or_insert(at, Counts {}).add(each_word)
+    words.get_or_insert(next, Map()).get_or_insert(at, Counts {}).add(each_word)
   }
 }
 
-pub spec fn WordGroup.matches(self, term: [Char], place: Place) -> Bool {
+fn groups_of(words: Table) -> Groups {
+  claim is_grouping(result, words)
+
+  var groups = Groups()
+  for number in 0..words.size {
+    groups.get_or_insert(key_of(words.key_at(number)), Set()).add(number)
+  }
+
+  groups
+}
+
+// Returns the keys of the shards that have any terms.
+pub fn Index.keys(self) -> List<Letters> { @groups.keys() }
+
+pub spec fn Index.matches(self, term: [Char], place: Place) -> Bool {
   any word, occurrences in @words { is_term_of(term, word) and occurrences.has(place) }
 }
 
-// A search loses nothing by looking only in the group for its term's key.
-pub proof fn one_group_is_enough(group: WordGroup, site: Site) {
-  require group.is_of(site)
-  claim every term: Letters, place: Place {
-    group.matches(term, place) == (has_key(term, group.key) and finds(site, term, place))
-  }
+// A search loses nothing by looking only in the index.
+pub proof fn the_index_is_enough(index: Index, site: Site) {
+  require index.is_of(site)
+  claim every term: Letters, place: Place { index.matches(term, place) == finds(site, term, place) }
 }
 
-// Returns the terms of this group's shard, each with the places that it finds, best first.
-pub fn WordGroup.terms(self) -> Map<Letters, List<Place>> {
+// Returns the terms of one shard, each with the places that it finds, best first.
+pub fn Index.terms(self, key: Letters) -> Map<Letters, List<Place>> {
   // Every term is in the shard that its first three letters name.
-  claim every term, _ in result { term.size >= 3 and term[..3] == @key }
+  claim every term, _ in result { term.size >= 3 and term[..3] == key }
 
   // A term finds a place exactly when it's a prefix, of three letters or more, of a word there.
   claim every term: Letters, place: Place {
-    (result.get(term) is some(places) and places.has(place)) == @matches(term, place)
+    (result.get(term) is some(places) and places.has(place))
+      == (has_key(term, key) and @matches(term, place))
   }
 
+  group = @groups.get(key) else return Map()
   var found = Table()
-  for word, occurrences in @words {
-    invariant every term, _ in found { term.size >= 3 and term[..3] == @key }
-    invariant every term: Letters, place: Place {
-      lists(found, term, place) == any done, its in @words {
-        not _rest.has(done) and is_term_of(term, done) and its.has(place)
-      }
-    }
-
-    add_terms(edit found, word, occurrences)
+  for number in group {
+    add_terms(edit found, @words.key_at(number), @words.value_at(number))
   }
 
   var terms = Map<Letters, List<Place>>()

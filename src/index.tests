@@ -10,8 +10,7 @@ fn index_of(pages: [Page]) -> Index {
 // it.
 fn search(index: Index, typed: Str) -> List<(Int, Int)> {
   term = typed.char_list()
-  group = index.groups.get(term.first_items(3)) else return []
-  terms = group.terms()
+  terms = index.terms(copy term.first_items(3))
   places = terms.get(term) else return []
   places.map(place => (Int(place.page), Int(place.section)))
 }
@@ -87,8 +86,8 @@ test "the index finds just what a scan of the pages finds, and has no other term
   }
 
   var listed = List<Text>()
-  for _, group in index.groups {
-    listed.append(group.terms().map((term, _) => words.text_of(term)))
+  for key in index.keys() {
+    listed.append(index.terms(key).map((term, _) => words.text_of(term)))
   }
 
   expect listed.sorted() == expected.keys().sorted()

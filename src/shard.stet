@@ -1,7 +1,7 @@
 // A shard as a browser gets it. It has all that's needed to show its results, and refers to nothing
 // outside itself, so it can't be read against another build's list of pages.
 import json { Json }
-import ./index { Place, WordGroup, finds }
+import ./index { Index, Place, finds }
 import ./site { Site }
 import ./words { Letters, has_key, letters_of, text_of }
 
@@ -80,11 +80,11 @@ pub spec fn Shard.is_right_for(self, site: Site, key: [Char]) -> Bool {
     and @has_all_matches(site, key)
 }
 
-pub fn Shard.new(site: Site, group: WordGroup) -> Shard {
-  proved require group.is_of(site)
-  claim result.is_right_for(site, group.key)
+pub fn Shard.new(site: Site, indexed: Index, key: Letters) -> Shard {
+  proved require indexed.is_of(site)
+  claim result.is_right_for(site, key)
 
-  ranked = group.terms()
+  ranked = indexed.terms(key)
   var places = Numbering<Place> {}
   terms = number_terms(ranked, edit places)
 
@@ -103,7 +103,7 @@ pub fn Shard.new(site: Site, group: WordGroup) -> Shard {
 
   made = Shard {
     build: site.id,
-    key: text_of(group.key),
+    key: text_of(key),
     pages: listed_pages,
     places: listed_places,
     terms,
@@ -111,8 +111,8 @@ pub fn Shard.new(site: Site, group: WordGroup) -> Shard {
 
   prove every number, place in places.items { made.shows(number, site, place) }
   prove made.is_wholly_from(site)
-  proof index.one_group_is_enough(group, site)
-  proof lists_the_matches(made, site, group.key, ranked)
+  proof index.the_index_is_enough(indexed, site)
+  proof lists_the_matches(made, site, key, ranked)
   made
 }
 

@@ -1,10 +1,8 @@
 import ./html_page
-import ./index { Index }
 
 fn shard_of(pages: [(Str, Str)], key: Str) -> Shard {
   uploaded = Site(Map.of(pages, ((path, html)) => (copy path, html_page.read_page(html))))
-  all = Index(uploaded)
-  Shard(uploaded, all.groups.get(key.char_list()) else panic("no word begins with the key"))
+  Shard(uploaded, Index(uploaded), key.char_list())
 }
 
 test "a shard lists its terms, and only the pages and anchors that they find" {
