@@ -327,7 +327,9 @@ fn expected_listings(sights: [Sight]) -> List<Listing> {
   listings + [Listing { ..listing, body: words_seen(sights[start..]) }]
 }
 
-fn words_indexed(text: Str) -> List<Text> { words.words_in(text).map(word => words.text_of(word)) }
+fn words_indexed(text: Str) -> List<Text> {
+  words.words_in(text).map(word => words.text_of(word.whole))
+}
 
 fn listings_of(source: Str) -> List<Listing> {
   html_page.read_page(source).sections.map(section => Listing {

@@ -1,7 +1,7 @@
 // The inverted index: which places each term finds, best first, and which shard each term is in.
 import ./page { Page }
 import ./site { Site }
-import ./words { Letters, has_key, is_term_of, key_of, terms_of, words_in }
+import ./words { Letters, Word, has_key, words_in }
 
 // A section of a page, by their positions in the site that was indexed.
 pub data Place { page: Size, section: Size }
@@ -18,48 +18,48 @@ fn Counts.add(edit self, more: Counts) {
 type Occurrences = Map<Place, Counts>
 
 // Where each word, or each term, occurs.
-type Table = Map<Letters, Occurrences>
+type Table<K: Key> = Map<K, Occurrences>
 
-spec fn lists(table: Table, letters: Letters, place: Place) -> Bool {
-  table.get(letters) is some(occurrences) and occurrences.has(place)
+spec fn lists<K: Key>(table: Table<K>, entry: K, place: Place) -> Bool {
+  table.get(entry) is some(occurrences) and occurrences.has(place)
 }
 
 // The positions in a table of the words that have terms under each key.
 type Groups = Map<Letters, Set<Size>>
 
-spec fn is_grouping(groups: Groups, words: Table) -> Bool {
+spec fn is_grouping(groups: Groups, words: Table<Word>) -> Bool {
   every key: Letters, number: Size {
     (groups.get(key) is some(group) and group.has(number))
-      == (number < words.size and has_key(words.key_at(number), key))
+      == (number < words.size and key.size == 3 and words.key_at(number).has_term(key))
   }
 }
 
 // Only words are kept. Their prefixes take several times the memory, so those are only worked out
 // for one shard at a time.
-pub type Index { words: Table, groups: Groups }
+pub type Index { words: Table<Word>, groups: Groups }
   claim is_grouping(@groups, @words)
 
 // A page's title counts as part of its first section.
-spec fn is_written(page: Page, position: Int, word: Letters) -> Bool {
+spec fn is_written(page: Page, position: Int, word: Word) -> Bool {
   page.sections.get(position) is some(section)
     and ((position == 0 and words_in(page.title).has(word))
       or (any heading in section.headings { words_in(heading).has(word) })
       or words_in(section.body).has(word))
 }
 
-spec fn is_on_site(site: Site, word: Letters, place: Place) -> Bool {
+spec fn is_on_site(site: Site, word: Word, place: Place) -> Bool {
   place.page < site.pages.size and is_written(site.pages[place.page].page, place.section, word)
 }
 
-// What a search should find, with no index: the places with a word that the term is a prefix of.
+// What a search should find, with no index: the places with a word that the term matches.
 pub spec fn finds(site: Site, term: [Char], place: Place) -> Bool {
   opaque
-  any word: Letters { is_term_of(term, word) and is_on_site(site, word, place) }
+  any word: Word { word.has_term(term) and is_on_site(site, word, place) }
 }
 
 // The index has every word of the site at its place, and nothing else.
 pub spec fn Index.is_of(self, site: Site) -> Bool {
-  every word: Letters, place: Place { lists(@words, word, place) == is_on_site(site, word, place) }
+  every word: Word, place: Place { lists(@words, word, place) == is_on_site(site, word, place) }
 }
 
 pub fn Index.new(site: Site) -> Index {
@@ -68,9 +68,9 @@ pub fn Index.new(site: Site) -> Index {
     if finds(site, term, place) { result.keys().has(term[..3]) }
   }
 
-  var words = Table()
+  var words = Table<Word>()
   for number, entry in site.pages {
-    invariant every word: Letters, place: Place {
+    invariant every word: Word, place: Place {
       lists(words, word, place) == (place.page < number and is_on_site(site, word, place))
     }
 
@@ -81,15 +81,15 @@ pub fn Index.new(site: Site) -> Index {
   Index { words, groups }
 }
 
-fn add_page(edit words: Table, page: Page, number: Size) {
-  claim every word: Letters, place: Place {
+fn add_page(edit words: Table<Word>, page: Page, number: Size) {
+  claim every word: Word, place: Place {
     lists(words, word, place)
       == (lists(old words, word, place)
         or (place.page == number and is_written(page, place.section, word)))
   }
 
   for position in 0..page.sections.size {
-    invariant every word: Letters, place: Place {
+    invariant every word: Word, place: Place {
       lists(words, word, place)
         == (lists(old words, word, place)
           or (place.page == number
@@ -101,15 +101,15 @@ fn add_page(edit words: Table, page: Page, number: Size) {
   }
 }
 
-fn add_section(edit words: Table, page: Page, at: Place) {
-  claim every word: Letters, place: Place {
+fn add_section(edit words: Table<Word>, page: Page, at: Place) {
+  claim every word: Word, place: Place {
     lists(words, word, place)
       == (lists(old words, word, place) or (place == at and is_written(page, at.section, word)))
   }
 
   section = page.sections[at.section]
   for done, heading in section.headings {
-    invariant every word: Letters, place: Place {
+    invariant every word: Word, place: Place {
       lists(words, word, place)
         == (lists(old words, word, place)
           or (place == at and any i in 0..done { words_in(section.headings[i]).has(word) }))
@@ -125,14 +125,14 @@ fn add_section(edit words: Table, page: Page, at: Place) {
   add_words(edit words, words_in(section.body), at, Counts { body: 1 })
 }
 
-fn add_words(edit words: Table, found: [Letters], at: Place, each_word: Counts) {
-  claim every word: Letters, place: Place {
+fn add_words(edit words: Table<Word>, found: [Word], at: Place, each_word: Counts) {
+  claim every word: Word, place: Place {
     lists(words, word, place)
       == (lists(old words, word, place) or (place == at and found.has(word)))
   }
 
   for done, next in found {
-    invariant every word: Letters, place: Place {
+    invariant every word: Word, place: Place {
       lists(words, word, place)
         == (lists(old words, word, place) or (place == at and found[..done].has(word)))
     }
@@ -141,12 +141,12 @@ fn add_words(edit words: Table, found: [Letters], at: Place, each_word: Counts) 
   }
 }
 
-fn groups_of(words: Table) -> Groups {
+fn groups_of(words: Table<Word>) -> Groups {
   claim is_grouping(result, words)
 
   var groups = Groups()
   for number in 0..words.size {
-    groups.get_or_insert(key_of(words.key_at(number)), Set()).add(number)
+    for key in words.key_at(number).keys() { groups.get_or_insert(key, Set()).add(number) }
   }
 
   groups
@@ -156,7 +156,7 @@ fn groups_of(words: Table) -> Groups {
 pub fn Index.keys(self) -> List<Letters> { @groups.keys() }
 
 pub spec fn Index.matches(self, term: [Char], place: Place) -> Bool {
-  any word, occurrences in @words { is_term_of(term, word) and occurrences.has(place) }
+  any word, occurrences in @words { word.has_term(term) and occurrences.has(place) }
 }
 
 // A search loses nothing by looking only in the index.
@@ -170,16 +170,17 @@ pub fn Index.terms(self, key: Letters) -> Map<Letters, List<Place>> {
   // Every term is in the shard that its first three letters name.
   claim every term, _ in result { term.size >= 3 and term[..3] == key }
 
-  // A term finds a place exactly when it's a prefix, of three letters or more, of a word there.
+  // A term finds a place exactly when it's a prefix, of three letters or more, of a word or a part
+  // there.
   claim every term: Letters, place: Place {
     (result.get(term) is some(places) and places.has(place))
       == (has_key(term, key) and @matches(term, place))
   }
 
   group = @groups.get(key) else return Map()
-  var found = Table()
+  var found = Table<Letters>()
   for number in group {
-    add_terms(edit found, @words.key_at(number), @words.value_at(number))
+    add_terms(edit found, @words.key_at(number).terms_under(key), @words.value_at(number))
   }
 
   var terms = Map<Letters, List<Place>>()
@@ -195,29 +196,17 @@ pub fn Index.terms(self, key: Letters) -> Map<Letters, List<Place>> {
   terms
 }
 
-fn add_terms(edit found: Table, word: [Char], occurrences: Occurrences) {
+fn add_terms(edit found: Table<Letters>, terms: Set<Letters>, occurrences: Occurrences) {
   claim every term: Letters {
-    found.has(term) == ((old found).has(term) or is_term_of(term, word))
+    found.has(term) == ((old found).has(term) or terms.has(term))
   }
 
   claim every term: Letters, place: Place {
     lists(found, term, place)
-      == (lists(old found, term, place) or (is_term_of(term, word) and occurrences.has(place)))
+      == (lists(old found, term, place) or (terms.has(term) and occurrences.has(place)))
   }
 
-  terms = terms_of(word)
-  for at, term in terms {
-    invariant every done: Letters {
-      found.has(done) == ((old found).has(done) or terms[..at].has(done))
-    }
-
-    invariant every done: Letters, place: Place {
-      lists(found, done, place)
-        == (lists(old found, done, place) or (terms[..at].has(done) and occurrences.has(place)))
-    }
-
-    add_all(edit found.get_or_insert(term, Map()), occurrences)
-  }
+  for term in terms { add_all(edit found.get_or_insert(term, Map()), occurrences) }
 }
 
 fn add_all(edit totals: Occurrences, more: Occurrences) {

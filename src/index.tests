@@ -28,21 +28,27 @@ test "a title outranks headings, and a heading outranks a body" {
 }
 
 // Few words, which share prefixes and keys, so that generated pages overlap.
-table Word | text: Str {
-  short    | "an"
-  three    | "and"
-  android  | "android"
-  andes    | "andes"
-  ant      | "ant"
-  accented | "añadir"
+table ModelWord | text: Str       | whole: Str      | parts: Str {
+  short         | "an"            | "an"            | ""
+  three         | "and"           | "and"           | ""
+  android       | "android"       | "android"       | ""
+  andes         | "Andes"         | "andes"         | ""
+  ant           | "ant"           | "ant"           | ""
+  accented      | "añadir"        | "añadir"        | ""
+  divided       | "antOfAndes"    | "antofandes"    | "ant andes"
+  repeated      | "andAndAndroid" | "andandandroid" | "and and android"
+  undivided     | "ANDANDANDROID" | "andandandroid" | ""
+  acronym       | "ANDes"         | "andes"         | "des"
 }
 
-data ModelSection { headings: List<List<Word>>, body: List<Word> }
-data ModelPage { title: List<Word>, top: ModelSection, rest: List<ModelSection> }
+fn ModelWord.pieces(self) -> List<Text> { "{@whole} {@parts}".words().map(it => copy it) }
+
+data ModelSection { headings: List<List<ModelWord>>, body: List<ModelWord> }
+data ModelPage { title: List<ModelWord>, top: ModelSection, rest: List<ModelSection> }
 
 fn ModelPage.sections(self) -> List<ModelSection> { [copy @top] + @rest }
 
-fn written(words: [Word]) -> Text { words.map(word => word.text).join(" ") }
+fn written(words: [ModelWord]) -> Text { words.map(word => word.text).join(" ") }
 
 fn ModelPage.to_page(self) -> Page {
   sections = @sections().map(section => {
@@ -52,7 +58,8 @@ fn ModelPage.to_page(self) -> Page {
   Page { title: written(@title), sections }
 }
 
-// The spec's words, with no index: scan every section for words that begin with what was typed.
+// The spec's words, with no index: scan every section for words or parts that begin with what was
+// typed.
 fn scan(pages: [ModelPage], typed: Str) -> List<(Int, Int)> {
   if typed.char_count() < 3 { return [] }
   var found = List<(Int, Int, Int, Int, Int)>()
@@ -68,7 +75,9 @@ fn scan(pages: [ModelPage], typed: Str) -> List<(Int, Int)> {
   found.sorted().map(row => (row.3, row.4))
 }
 
-fn matches(words: [Word], typed: Str) -> Int { words.count(word => word.text.starts_with(typed)) }
+fn matches(words: [ModelWord], typed: Str) -> Int {
+  words.count(word => word.pieces().any(piece => piece.starts_with(typed)))
+}
 
 test "the index finds just what a scan of the pages finds, and has no other terms" (
   pages: List<ModelPage>,
@@ -76,9 +85,9 @@ test "the index finds just what a scan of the pages finds, and has no other term
   index = index_of(pages.map(page => page.to_page()))
 
   var expected = Set<Text>()
-  for word in Word.all {
+  for piece in ModelWord.all.flat_map(word => word.pieces()) {
     var typed = ""
-    for letter in word.text.chars {
+    for letter in piece.chars {
       typed.push_char(letter)
       expect search(index, typed) == scan(pages, typed)
       if not scan(pages, typed).is_empty() { expected.add(typed) }

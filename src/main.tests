@@ -346,6 +346,22 @@ test "a browser finds pages and anchors in the shard for what's typed" {
   })
 }
 
+const files_site: List<(Str, Str)> = [
+  (
+    "/a",
+    `<title>Files</title><h2 id="read">fs.readFile(path)</h2><p>Reads a file.</p><h2 id="file">File</h2><p>Read the file, then close the file.</p>`,
+  ),
+  ("/b", "<title>Notes</title><p>Fixed XMLHttpRequest, utf8Decode and getURLs in one file.</p>"),
+]
+
+test "a name is found by its parts" {
+  with_server(() => {
+    _ = upload(build_job(), files_site)
+    for term in ["xml", "http", "request", "decode", "xmlhttp"] { expect find(term) == ["/b#"] }
+    expect find("httprequest").is_empty() and find("url").is_empty()
+  })
+}
+
 // Uploads `html` as the only page, and returns the anchor and heading of each place that `term`
 // finds, best first.
 fn places_found(html: Str, term: Str) -> List<(Text, Text)> {
