@@ -1,21 +1,17 @@
 // The inverted index: which places each term finds, best first, and which shard each term is in.
 import ./page { Page }
+import ./score { Fit, Kind, Match }
 import ./site { Site }
 import ./words { Letters, Word, has_key, words_in }
 
 // A section of a page, by their positions in the site that was indexed.
 pub data Place { page: Size, section: Size }
 
-// How often a word or a term occurs in each part of a place.
-data Counts { title: Size = 0, headings: Size = 0, body: Size = 0 }
+// A place that a term finds, and its score there.
+pub data Hit { place: Place, score: Int }
 
-fn Counts.add(edit self, more: Counts) {
-  @title += more.title
-  @headings += more.headings
-  @body += more.body
-}
-
-type Occurrences = Map<Place, Counts>
+// A word's own matches have no fit yet, since that depends on the term.
+type Occurrences = Map<Place, Match>
 
 // Where each word, or each term, occurs.
 type Table<K: Key> = Map<K, Occurrences>
@@ -115,29 +111,28 @@ fn add_section(edit words: Table<Word>, page: Page, at: Place) {
           or (place == at and any i in 0..done { words_in(section.headings[i]).has(word) }))
     }
 
-    add_words(edit words, words_in(heading), at, Counts { headings: 1 })
+    add_words(edit words, words_in(heading), at, :heading)
   }
 
-  if at.section == 0 {
-    add_words(edit words, words_in(page.title), at, Counts { title: 1 })
-  }
+  if at.section == 0 { add_words(edit words, words_in(page.title), at, :title) }
 
-  add_words(edit words, words_in(section.body), at, Counts { body: 1 })
+  add_words(edit words, words_in(section.body), at, :body)
 }
 
-fn add_words(edit words: Table<Word>, found: [Word], at: Place, each_word: Counts) {
+fn add_words(edit words: Table<Word>, found: [Word], at: Place, kind: Kind) {
   claim every word: Word, place: Place {
     lists(words, word, place)
       == (lists(old words, word, place) or (place == at and found.has(word)))
   }
 
+  each_word = Match { kind, matching: 1, words: found.size }
   for done, next in found {
     invariant every word: Word, place: Place {
       lists(words, word, place)
         == (lists(old words, word, place) or (place == at and found[..done].has(word)))
     }
 
-    words.get_or_insert(next, Map()).get_or_insert(at, Counts {}).add(each_word)
+    words.get_or_insert(next, Map()).get_or_insert(at, Match {}).add(each_word)
   }
 }
 
@@ -166,28 +161,30 @@ pub proof fn the_index_is_enough(index: Index, site: Site) {
 }
 
 // Returns the terms of one shard, each with the places that it finds, best first.
-pub fn Index.terms(self, key: Letters) -> Map<Letters, List<Place>> {
+pub fn Index.terms(self, key: Letters) -> Map<Letters, List<Hit>> {
   // Every term is in the shard that its first three letters name.
   claim every term, _ in result { term.size >= 3 and term[..3] == key }
 
   // A term finds a place exactly when it's a prefix, of three letters or more, of a word or a part
   // there.
   claim every term: Letters, place: Place {
-    (result.get(term) is some(places) and places.has(place))
+    (result.get(term) is some(hits) and hits.any(hit => hit.place == place))
       == (has_key(term, key) and @matches(term, place))
   }
 
   group = @groups.get(key) else return Map()
   var found = Table<Letters>()
   for number in group {
-    add_terms(edit found, @words.key_at(number).terms_under(key), @words.value_at(number))
+    add_terms(edit found, key, @words.key_at(number), @words.value_at(number))
   }
 
-  var terms = Map<Letters, List<Place>>()
+  var terms = Map<Letters, List<Hit>>()
   for term, occurrences in found {
     invariant every done: Letters { terms.has(done) == (found.has(done) and not _rest.has(done)) }
-    invariant every done, places in terms {
-      every place: Place { places.has(place) == lists(found, done, place) }
+    invariant every done, hits in terms {
+      every place: Place {
+        hits.any(hit => hit.place == place) == lists(found, done, place)
+      }
     }
 
     terms[term] = ranked(occurrences)
@@ -196,36 +193,39 @@ pub fn Index.terms(self, key: Letters) -> Map<Letters, List<Place>> {
   terms
 }
 
-fn add_terms(edit found: Table<Letters>, terms: Set<Letters>, occurrences: Occurrences) {
+fn add_terms(edit found: Table<Letters>, key: [Char], word: Word, occurrences: Occurrences) {
   claim every term: Letters {
-    found.has(term) == ((old found).has(term) or terms.has(term))
+    found.has(term) == ((old found).has(term) or (has_key(term, key) and word.has_term(term)))
   }
 
   claim every term: Letters, place: Place {
     lists(found, term, place)
-      == (lists(old found, term, place) or (terms.has(term) and occurrences.has(place)))
+      == (lists(old found, term, place)
+        or (has_key(term, key) and word.has_term(term) and occurrences.has(place)))
   }
 
-  for term in terms { add_all(edit found.get_or_insert(term, Map()), occurrences) }
+  for term in word.terms_under(key) {
+    add_all(edit found.get_or_insert(term, Map()), occurrences, Fit.of(term, word))
+  }
 }
 
-fn add_all(edit totals: Occurrences, more: Occurrences) {
+fn add_all(edit totals: Occurrences, more: Occurrences, fit: Fit) {
   claim every place: Place {
     totals.has(place) == ((old totals).has(place) or more.has(place))
   }
 
-  for place, counts in more { totals.get_or_insert(place, Counts {}).add(counts) }
+  for place, found in more {
+    totals.get_or_insert(place, Match {}).add(Match { ..found, fit })
+  }
 }
 
-// A match in the title beats any number in headings, and one in a heading beats any number in the
-// body. Ties are in the order of the pages.
-fn ranked(occurrences: Occurrences) -> List<Place> {
-  claim every place: Place { result.has(place) == occurrences.has(place) }
+// The highest score is first. Ties are in the order of the pages, and then down the page.
+fn ranked(occurrences: Occurrences) -> List<Hit> {
+  claim every place: Place {
+    result.any(hit => hit.place == place) == occurrences.has(place)
+  }
 
-  var entries = occurrences.entry_list()
-  entries.sort_by(it => {
-    (-it.value.title, -it.value.headings, -it.value.body, it.key.page, it.key.section)
-  })
-
-  entries.map(it => it.key)
+  var hits = occurrences.map((place, found) => Hit { place, score: found.score() })
+  hits.sort_by(hit => (-hit.score, hit.place.page, hit.place.section))
+  hits
 }

@@ -66,6 +66,13 @@ fn links_in(reply: Reply, typed: Str) -> List<Text> {
   })
 }
 
+// Returns the links that `term` finds, each with its score.
+fn scored(term: Str) -> List<Text> {
+  reply = anonymous().get("/shards/{term[..3]}")
+  links = links_in(reply, term)
+  List.filled_by(links.size, at => "{links[at]} {reply.int_at("scores.{term}.{at}")}")
+}
+
 test "a new server has no pages" {
   with_server(() => { expect page_count() == 0 })
 }
@@ -354,11 +361,47 @@ const files_site: List<(Str, Str)> = [
   ("/b", "<title>Notes</title><p>Fixed XMLHttpRequest, utf8Decode and getURLs in one file.</p>"),
 ]
 
+test "a shard has the score of each term's places, highest first, and again after a restart" {
+  with_server(() => {
+    _ = upload(build_job(), files_site)
+    for _ in 0..2 {
+      expect scored("file") == ["/a# 699", "/a#file 599", "/a#read 449", "/b# 209"]
+      expect scored("fil") == ["/a# 699", "/a#file 399", "/a#read 349", "/b# 9"]
+      expect scored("readfile") == ["/a#read 549"]
+      expect anonymous().get("/shards/zzz").json_at("scores") == `{}`
+      kill()
+      start([])
+    }
+  })
+}
+
 test "a name is found by its parts" {
   with_server(() => {
     _ = upload(build_job(), files_site)
-    for term in ["xml", "http", "request", "decode", "xmlhttp"] { expect find(term) == ["/b#"] }
+    for term in ["xml", "http", "request", "decode"] { expect scored(term) == ["/b# 109"] }
+    expect scored("xmlhttp") == ["/b# 9"]
     expect find("httprequest").is_empty() and find("url").is_empty()
+  })
+}
+
+test "a place gets the score of its best heading, and ties go down the page" {
+  with_server(() => {
+    html = `<h2 id="z">Setup</h2><h2>Setup for the first time</h2><h2 id="y">Setup</h2>`
+    _ = upload(build_job(), [("/p", html)])
+    expect scored("setup") == ["/p#z 599", "/p#y 599"] and scored("first") == ["/p#z 519"]
+
+    _ = upload(build_job(), [
+      ("/p", `<h2 id="z">Setup</h2><h2 id="y">Setup</h2><h2>Setup</h2>setup`),
+    ])
+    expect scored("setup") == ["/p#z 599", "/p#y 599"]
+  })
+}
+
+test "a body is scored by the share of its words that match, each counted once" {
+  with_server(() => {
+    (often, rare) = ("<p>{"cache ".repeat(20)}</p>", "<p>cache{" word".repeat(999)}</p>")
+    _ = upload(build_job(), [("/d", often), ("/e", rare), ("/f", "<p>cacheCache word</p>")])
+    expect scored("cache") == ["/d# 299", "/e# 200", "/f# 109"]
   })
 }
 
@@ -560,6 +603,8 @@ test "after any uploads and restarts, every shard has the last site's results an
         listing = json.decode<Shard>(anonymous().get("/shards/{key.percent_encode()}").body)
         expected = expected_results(model, key)
         expect listing.build == build_id and listing.key == key
+        expect listing.scores.keys() == listing.terms.keys()
+        expect listing.terms.all((term, numbers) => listing.scores[term].size == numbers.size)
         expect results_in(listing).sorted() == expected.keys().sorted()
         expect listing.pages.all(page => expected.any(line => line.contains(" {page.path}#")))
       }

@@ -1,7 +1,7 @@
 // A shard as a browser gets it. It has all that's needed to show its results, and refers to nothing
 // outside itself, so it can't be read against another build's list of pages.
 import json { Json }
-import ./index { Index, Place, finds }
+import ./index { Hit, Index, Place, finds }
 import ./site { Site }
 import ./words { Letters, has_key, letters_of, text_of }
 
@@ -10,13 +10,14 @@ pub data ListedPage is Json { path: Text, title: Text }
 // `page` is a position in the shard's `pages`.
 pub data ListedPlace is Json { page: Size, anchor: Text, heading: Text }
 
-// Each term has positions in `places`, best first.
+// Each term has positions in `places`, best first, and those places' scores in the same order.
 pub data Shard is Json {
   build: Text,
   key: Text,
   pages: List<ListedPage> = [],
   places: List<ListedPlace> = [],
   terms: Map<Text, List<Size>> = Map(),
+  scores: Map<Text, List<Int>> = Map(),
 }
 
 // A title or a heading is repeated in many shards, so only this much is shown. All of it is
@@ -107,6 +108,7 @@ pub fn Shard.new(site: Site, indexed: Index, key: Letters) -> Shard {
     pages: listed_pages,
     places: listed_places,
     terms,
+    scores: scores_of(ranked),
   }
 
   prove every number, place in places.items { made.shows(number, site, place) }
@@ -117,27 +119,22 @@ pub fn Shard.new(site: Site, indexed: Index, key: Letters) -> Shard {
 }
 
 // The shard has just these terms, each with its places in their order.
-spec fn Shard.lists(self, site: Site, ranked: Map<Letters, List<Place>>) -> Bool {
+spec fn Shard.lists(self, site: Site, ranked: Map<Letters, List<Hit>>) -> Bool {
   (every term, numbers in @terms {
     ranked.get(letters_of(term)) is some(found)
       and numbers.size == found.size
-      and every at in 0..found.size { @shows(numbers[at], site, found[at]) }
+      and every at in 0..found.size { @shows(numbers[at], site, found[at].place) }
   })
     and every letters, _ in ranked {
       any term, _ in @terms { letters_of(term) == letters }
     }
 }
 
-proof fn lists_the_matches(
-  made: Shard,
-  site: Site,
-  key: [Char],
-  ranked: Map<Letters, List<Place>>,
-) {
+proof fn lists_the_matches(made: Shard, site: Site, key: [Char], ranked: Map<Letters, List<Hit>>) {
   require made.lists(site, ranked)
   require every term, _ in ranked { has_key(term, key) }
   require every term: Letters, place: Place {
-    (ranked.get(term) is some(found) and found.has(place))
+    (ranked.get(term) is some(found) and found.any(hit => hit.place == place))
       == (has_key(term, key) and finds(site, term, place))
   }
 
@@ -147,11 +144,12 @@ proof fn lists_the_matches(
 
 // Returns each term as text, with the numbers of its places in their order.
 fn number_terms(
-  ranked: Map<Letters, List<Place>>,
+  ranked: Map<Letters, List<Hit>>,
   edit places: Numbering<Place>,
 ) -> Map<Text, List<Size>> {
   claim every term, numbers in result {
-    ranked.get(letters_of(term)) is some(found) and places.stand_for(numbers, found)
+    ranked.get(letters_of(term)) is some(found)
+      and places.stand_for(numbers, found.map(hit => hit.place))
   }
 
   claim every letters, _ in ranked {
@@ -159,9 +157,18 @@ fn number_terms(
   }
 
   var terms = Map<Text, List<Size>>()
-  for letters, found in ranked { terms[text_of(letters)] = places.numbers_of(found) }
+  for letters, found in ranked {
+    terms[text_of(letters)] = places.numbers_of(found.map(hit => hit.place))
+  }
 
   terms
+}
+
+fn scores_of(ranked: Map<Letters, List<Hit>>) -> Map<Text, List<Int>> {
+  var scores = Map<Text, List<Int>>()
+  for letters, found in ranked { scores[text_of(letters)] = found.map(hit => hit.score) }
+
+  scores
 }
 
 fn label(text: Str) -> Text { copy text.first_bytes(max_label_bytes) }

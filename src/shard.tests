@@ -20,11 +20,12 @@ test "a shard lists its terms, and only the pages and anchors that they find" {
     == `[{"path":"/c","title":"Access"},{"path":"/a","title":"Start"}]`
   expect shard.places == [
     ListedPlace { page: 0, anchor: "keys", heading: "API keys" },
-    ListedPlace { page: 1, anchor: "", heading: "" },
     ListedPlace { page: 1, anchor: "use", heading: "Usage" },
+    ListedPlace { page: 1, anchor: "", heading: "" },
   ]
 
-  expect json.encode(shard.terms) == `{"key":[0,1,2],"keys":[0,1]}`
+  expect json.encode(shard.terms) == `{"key":[0,1,2],"keys":[0,2]}`
+  expect json.encode(shard.scores) == `{"key":[349,209,9],"keys":[549,209]}`
 }
 
 test "a long title or heading is cut for display, but all of it is indexed" {
