@@ -630,6 +630,21 @@ test "a browser's copy of a shard is current until the pages change" {
   })
 }
 
+test "anyone gets the search module, or 304 if their copy is current" {
+  with_server(() => {
+    first = anonymous().get("/search.js")
+    expect first.status() == 200 and first.contains("export async function search(")
+    expect first.header("content-type") == "text/javascript; charset=utf-8"
+    expect first.header("cache-control") == "public, no-cache"
+
+    kill()
+    start([])
+    for (tag, status) in [(copy first.header("etag"), 304), (`"older"`, 200)] {
+      expect anonymous().with_header("if-none-match", tag).get("/search.js").status() == status
+    }
+  })
+}
+
 test "a browser gets the smallest copy that it accepts" {
   with_server(() => {
     html = List.filled_by(300, n => "<h2 id=s{n}>Section {n}</h2>").join("")

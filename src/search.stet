@@ -11,6 +11,17 @@ import ./words
 pub fn add_routes(edit router: http.Router<Text>) {
   router.read("GET /build", show_build)
   router.read("GET /shards/:key", send_shard)
+  router.read("GET /search.js", send_module)
+}
+
+const search_module: Literal = embed "search.js"
+
+// A browser has to ask whether its copy is current, since the module has to suit the shards.
+fn send_module(_: Anyone, request: Request) -> Response {
+  var response = http.asset("text/javascript; charset=utf-8", search_module)
+  response.set_header("cache-control", "public, no-cache")
+  response.apply_conditions(request)
+  response
 }
 
 fn show_build(_: Anyone) -> Summary { Live.current().summary() }

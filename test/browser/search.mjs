@@ -1,0 +1,147 @@
+import assert from "node:assert/strict";
+import { test } from "node:test";
+import { importFrom, links, openPage, server, signal, startServer, upload } from "./harness.mjs";
+
+const filesSite = {
+  "/a": '<title>Files</title><h2 id="read">fs.readFile(path)</h2><p>Reads a file.</p><h2 id="file">File</h2><p>Read the file, then close the file.</p>',
+  "/b": "<title>Notes</title><p>Fixed XMLHttpRequest, utf8Decode and getURLs in one file.</p>",
+};
+
+await startServer();
+const direct = await importFrom(`${server}/search.js`);
+const find = async (text) => links(await direct.search(text));
+
+test("a search gives the places that all of its words find, from either address", async (t) => {
+  await upload(filesSite);
+  for (const { search } of [direct, await openPage(t)]) {
+    const expected = [
+      { path: "/a", title: "Files", anchor: "read", heading: "fs.readFile(path)", score: 898 },
+      { path: "/a", title: "Files", anchor: "file", heading: "File", score: 808 },
+    ];
+    assert.deepEqual(await search("read file"), expected);
+    assert.deepEqual(await search("FILE, fs read file"), expected);
+    assert.deepEqual(links(await search("notes file")), ["/b# 1108"]);
+    assert.deepEqual(links(await search("file read close")), ["/a#file 1017"]);
+    for (const text of ["file zebra", "zebra file", "fs", ""]) assert.deepEqual(await search(text), []);
+  }
+});
+
+test("each search fetches just its words' shards, once each, past the browser's cache", async (t) => {
+  await upload(filesSite);
+  const { search, asked } = await openPage(t);
+  const fetched = t.mock.method(globalThis, "fetch");
+  for (const [text, keys] of [
+    ["FILE, fs read file", ["fil", "rea"]],
+    ["read file", ["fil", "rea"]],
+    ["readFile reads read", ["rea"]],
+    ["fs", []],
+  ]) {
+    await search(text);
+    assert.deepEqual(asked.splice(0).sort(), keys);
+  }
+
+  const calls = fetched.mock.calls.filter((call) => `${call.arguments[0]}`.includes("/find/"));
+  assert.deepEqual(calls.map((call) => call.arguments[1].cache), Array(5).fill("no-cache"));
+});
+
+test("ties keep the first word's order", async () => {
+  await upload({ "/1": "alpha betas", "/2": "alphas beta" });
+  assert.deepEqual(await find("alpha beta"), ["/1# 218", "/2# 218"]);
+  assert.deepEqual(await find("a beta alpha"), ["/2# 218", "/1# 218"]);
+});
+
+test("words are taken from what's typed as they are from pages", async () => {
+  await upload({ "/g": '<h2 id="x">ΟΔΟΣ İstanbul überGröße</h2>', "/h": `${"𐐀".repeat(130)} 𐐀𐐀 हिन्दी 404` });
+  assert.deepEqual(await find("οδος ISTANBUL größe"), ["/g#x 1499"]);
+  assert.deepEqual(await find("οδος ISTANBUL gro\u0308\u00adße"), ["/g#x 1499"]);
+  assert.deepEqual(await find("ΟΔΟΣ İSTANBUL gro\u00ad\u0308ße οδος"), ["/g#x 1499"]);
+  assert.deepEqual(await find(`${"𐐀".repeat(129)} ${"𐐨".repeat(200)} 𐐁𐐁`), ["/h# 209"]);
+  assert.deepEqual(await find("\u0301हिन्दी_404"), ["/h# 418"]);
+});
+
+test("a word that every object has as a property is like any other", async () => {
+  await upload({ "/a": "console" });
+  assert.deepEqual(await find("constructor"), []);
+  await upload({ "/a": "constructor" });
+  assert.deepEqual(await find("constructor"), ["/a# 209"]);
+});
+
+// In each of the first `rounds`, this replaces the site after the server has sent `rea`, and before
+// it's asked for `fil`. It would hang if the two weren't fetched together.
+function uploadBetweenShards(rounds, siteOfRound) {
+  let round = 0, replaced = signal();
+  return async (key, forward) => {
+    if (round === rounds) return forward();
+    const { received, send } = replaced;
+    if (key === "fil") {
+      const answered = await received;
+      const reply = await forward();
+      [round, replaced] = [round + 1, signal()];
+      answered.send();
+      return reply;
+    }
+
+    const [reply, answered] = [await forward(), signal()];
+    await upload(siteOfRound(round));
+    send(answered);
+    await answered.received;
+    return reply;
+  };
+}
+
+test("shards of different builds are fetched again", { timeout: 60_000 }, async (t) => {
+  await upload(filesSite);
+  const { search, asked } = await openPage(t, uploadBetweenShards(1, () => ({ "/c": "<p>read file</p>" })));
+  assert.deepEqual(links(await search("read file")), ["/c# 418"]);
+  assert.deepEqual(asked.sort(), ["fil", "fil", "rea", "rea"]);
+});
+
+test("a search has three rounds in all", { timeout: 60_000 }, async (t) => {
+  const siteOfRound = (round) => ({ [`/${round}`]: "read file" });
+  await upload(filesSite);
+  const lucky = await openPage(t, uploadBetweenShards(2, siteOfRound));
+  assert.deepEqual(links(await lucky.search("read file")), ["/1# 418"]);
+
+  const unlucky = await openPage(t, uploadBetweenShards(3, siteOfRound));
+  await assert.rejects(unlucky.search("read file"), /kept changing/);
+  assert.equal(unlucky.asked.length, 6);
+});
+
+test("an empty shard of another build isn't trusted", { timeout: 60_000 }, async (t) => {
+  await upload({ "/a": "file" });
+  const { search } = await openPage(t, uploadBetweenShards(1, () => ({ "/c": "read file" })));
+  assert.deepEqual(links(await search("read file")), ["/c# 418"]);
+});
+
+test("a search rejects if a fetch fails or its status isn't 200, and the next may work", async (t) => {
+  await upload(filesSite);
+  const withStatus = (status) => (reply) => new Response(reply.body, { status });
+  for (const spoil of [withStatus(503), withStatus(203), () => new Response("{"), () => undefined]) {
+    let isBroken = true;
+    const { search } = await openPage(t, async (key, forward) =>
+      isBroken && key === "fil" ? spoil(await forward()) : forward());
+    await assert.rejects(search("read file"));
+    isBroken = false;
+    assert.equal((await search("read file")).length, 2);
+  }
+});
+
+test("a slow search doesn't affect one that overlaps it", { timeout: 60_000 }, async (t) => {
+  await upload(filesSite);
+  const [held, released] = [signal(), signal()];
+  const { search, asked } = await openPage(t, async (key, forward) => {
+    const isFirst = asked.length === 1, reply = await forward();
+    if (isFirst) {
+      held.send();
+      await released.received;
+    }
+    return reply;
+  });
+
+  const slow = search("reads");
+  await held.received;
+  await upload({ "/c": "read file" });
+  assert.deepEqual(links(await search("read file")), ["/c# 418"]);
+  released.send();
+  assert.deepEqual(links(await slow), ["/a#read 209"]);
+});
