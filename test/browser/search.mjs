@@ -1,5 +1,6 @@
 import assert from "node:assert/strict";
 import { test } from "node:test";
+import { openBox } from "./box.mjs";
 import { importFrom, links, openPage, server, signal, startServer, upload } from "./harness.mjs";
 
 const filesSite = {
@@ -144,4 +145,31 @@ test("a slow search doesn't affect one that overlaps it", { timeout: 60_000 }, a
   assert.deepEqual(links(await search("read file")), ["/c# 418"]);
   released.send();
   assert.deepEqual(links(await slow), ["/a#read 209"]);
+});
+
+test("README.md's search box shows titles and headings as plain text", async () => {
+  await upload({ "/a": '<title>&lt;img src=x&gt;</title><h2 id="t">Using &lt;b&gt;</h2>', "/b": "using" });
+  const box = await openBox(direct.search);
+  await box.type("using");
+  assert.deepEqual(box.rows(), ["/a#t <img src=x>: Using <b>", "/b# /b"]);
+  await box.type("");
+  assert.deepEqual(box.rows(), []);
+});
+
+test("README.md's search box never lets a slow answer or failure replace a newer one", async () => {
+  await upload(filesSite);
+  const late = signal();
+  const box = await openBox(async (text) => {
+    if (text.endsWith("…")) await late.received;
+    if (text.startsWith("fail")) throw new Error("no network");
+    return direct.search(text);
+  });
+
+  await box.type("fail");
+  assert.deepEqual(box.rows(), ["The search failed. Try again."]);
+  const slow = [box.type("read…"), box.type("fail…")];
+  await box.type("notes");
+  late.send();
+  await Promise.all(slow);
+  assert.deepEqual(box.rows(), ["/b# Notes"]);
 });
