@@ -1,7 +1,9 @@
 import assert from "node:assert/strict";
 import { test } from "node:test";
+import { isDeepStrictEqual } from "node:util";
 import { openBox } from "./box.mjs";
 import { importFrom, links, openPage, server, signal, startServer, upload } from "./harness.mjs";
+import { drawSearch, drawSite, htmlOf, scan } from "./scan.mjs";
 
 const filesSite = {
   "/a": '<title>Files</title><h2 id="read">fs.readFile(path)</h2><p>Reads a file.</p><h2 id="file">File</h2><p>Read the file, then close the file.</p>',
@@ -145,6 +147,64 @@ test("a slow search doesn't affect one that overlaps it", { timeout: 60_000 }, a
   assert.deepEqual(links(await search("read file")), ["/c# 418"]);
   released.send();
   assert.deepEqual(links(await slow), ["/a#read 209"]);
+});
+
+test("a search gives just what a scan of the pages gives", async () => {
+  let found = 0;
+  for (let count = 0; count < 20; count++) {
+    const site = drawSite(count);
+    await upload(htmlOf(site));
+    for (const typed of Array.from({ length: 40 }, drawSearch)) {
+      const expected = scan(site, typed);
+      assert.deepEqual(await direct.search(typed), expected, `${typed} in ${JSON.stringify(site)}`);
+      found += expected.length;
+    }
+  }
+
+  assert.ok(found > 1000, `the searches found only ${found} places`);
+});
+
+test("while uploads go on, each of many searches is of one site that was served during it", async () => {
+  const sites = Array.from({ length: 40 }, (_, count) => drawSite(count));
+  const searches = Array.from({ length: 200 }, drawSearch);
+  await upload(htmlOf(sites[0]));
+
+  let acknowledged = 0, begun = 0;
+  async function uploadTheRest() {
+    while (acknowledged < sites.length - 1) {
+      await upload(htmlOf(sites[acknowledged + 1]));
+      acknowledged++;
+    }
+  }
+
+  async function keepSearching() {
+    while (acknowledged < sites.length - 1) {
+      const [typed, oldest] = [searches[begun++ % searches.length], acknowledged];
+      const outcome = await direct.search(typed).catch((error) => error);
+      const served = sites.slice(oldest, acknowledged + 2);
+      if (outcome instanceof Error) {
+        // It takes three new builds to spoil three rounds.
+        assert.ok(served.length > 3 && /kept changing/.test(outcome.message), outcome);
+      } else {
+        assert.ok(served.some((site) => isDeepStrictEqual(outcome, scan(site, typed))), `${typed} from ${oldest}`);
+      }
+    }
+  }
+
+  await Promise.all([uploadTheRest(), ...Array.from({ length: 4 }, keepSearching)]);
+});
+
+test("the module and the server agree on every letter and mark", async (t) => {
+  // Stet has Unicode 17, and takes a later version's new letters for signs.
+  if (parseFloat(process.versions.unicode) > 17) return t.skip("this Node.js has a later Unicode");
+
+  const all = Array.from({ length: 0x110000 }, (_, code) => String.fromCodePoint(code));
+  const letters = all.filter((char) => /[\p{L}\p{M}\p{N}]/u.test(char));
+  const words = [];
+  while (letters.length > 0) words.push(`aaa${letters.splice(0, 8).join("")}`);
+
+  await upload({ "/a": words.join(" ") });
+  assert.deepEqual((await direct.search(words.join(" "))).map((place) => place.path), ["/a"]);
 });
 
 test("README.md's search box shows titles and headings as plain text", async () => {
