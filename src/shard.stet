@@ -1,7 +1,7 @@
 // A shard as a browser gets it. It has all that's needed to show its results, and refers to nothing
 // outside itself, so it can't be read against another build's list of pages.
 import json { Json }
-import ./index { Hit, Index, Place, finds }
+import ./index { Hit, Index, Place, finds, finds_in, is_ranked }
 import ./site { Site }
 import ./words { Letters, has_key, letters_of, text_of }
 
@@ -72,6 +72,27 @@ spec fn Shard.has_all_matches(self, site: Site, key: [Char]) -> Bool {
   }
 }
 
+// Any match in the title scores above any in a heading, and that above any in the body.
+spec fn suits(score: Int, site: Site, term: [Char], place: Place) -> Bool {
+  finds(site, term, place)
+    and (score >= 600) == finds_in(site, term, place, :title)
+    and (score >= 300) == finds_in(site, term, place, :heading)
+}
+
+// Just the shard's terms have scores, one for each of their places, and the highest is first.
+spec fn Shard.is_in_order(self, site: Site) -> Bool {
+  (every term, _ in @scores { @terms.has(term) }) and every term, numbers in @terms {
+    @scores.get(term) is some(scores)
+      and scores.size == numbers.size
+      and (every at in 1..scores.size { scores[at - 1] >= scores[at] })
+      and every at in 0..scores.size {
+        any place: Place {
+          @shows(numbers[at], site, place) and suits(scores[at], site, letters_of(term), place)
+        }
+      }
+  }
+}
+
 // This is the shard that a reader should get for `key`, while `site` is being served.
 pub spec fn Shard.is_right_for(self, site: Site, key: [Char]) -> Bool {
   opaque
@@ -79,6 +100,7 @@ pub spec fn Shard.is_right_for(self, site: Site, key: [Char]) -> Bool {
     and @is_wholly_from(site)
     and @has_only_matches(site, key)
     and @has_all_matches(site, key)
+    and @is_in_order(site)
 }
 
 pub fn Shard.new(site: Site, indexed: Index, key: Letters) -> Shard {
@@ -87,7 +109,7 @@ pub fn Shard.new(site: Site, indexed: Index, key: Letters) -> Shard {
 
   ranked = indexed.terms(key)
   var places = Numbering<Place> {}
-  terms = number_terms(ranked, edit places)
+  (terms, scores) = number_terms(ranked, edit places)
 
   var pages = Numbering<Size> {}
   page_numbers = pages.numbers_of(places.items.map(place => place.page))
@@ -108,13 +130,14 @@ pub fn Shard.new(site: Site, indexed: Index, key: Letters) -> Shard {
     pages: listed_pages,
     places: listed_places,
     terms,
-    scores: scores_of(ranked),
+    scores,
   }
 
   prove every number, place in places.items { made.shows(number, site, place) }
   prove made.is_wholly_from(site)
   proof index.the_index_is_enough(indexed, site)
   proof lists_the_matches(made, site, key, ranked)
+  proof lists_in_order(made, site, ranked)
   made
 }
 
@@ -142,33 +165,51 @@ proof fn lists_the_matches(made: Shard, site: Site, key: [Char], ranked: Map<Let
   claim made.has_all_matches(site, key)
 }
 
-// Returns each term as text, with the numbers of its places in their order.
+proof fn lists_in_order(made: Shard, site: Site, ranked: Map<Letters, List<Hit>>) {
+  require made.lists(site, ranked), are_scores_of(made.scores, made.terms, ranked)
+  require every term, hits in ranked {
+    is_ranked(hits) and every hit in hits { suits(hit.score, site, term, hit.place) }
+  }
+
+  claim made.is_in_order(site)
+}
+
+spec fn are_scores_of(
+  scores: Map<Text, List<Int>>,
+  terms: Map<Text, List<Size>>,
+  ranked: Map<Letters, List<Hit>>,
+) -> Bool {
+  (every term: Text { scores.has(term) == terms.has(term) }) and every term, its in scores {
+    ranked.get(letters_of(term)) is some(found)
+      and its.size == found.size
+      and every at in 0..found.size { its[at] == found[at].score }
+  }
+}
+
+// Returns each term as text with the numbers of its places in their order, and with their scores.
 fn number_terms(
   ranked: Map<Letters, List<Hit>>,
   edit places: Numbering<Place>,
-) -> Map<Text, List<Size>> {
-  claim every term, numbers in result {
+) -> (Map<Text, List<Size>>, Map<Text, List<Int>>) {
+  claim every term, numbers in result.0 {
     ranked.get(letters_of(term)) is some(found)
       and places.stand_for(numbers, found.map(hit => hit.place))
   }
 
   claim every letters, _ in ranked {
-    any term, _ in result { letters_of(term) == letters }
+    any term, _ in result.0 { letters_of(term) == letters }
   }
 
-  var terms = Map<Text, List<Size>>()
+  claim are_scores_of(result.1, result.0, ranked)
+
+  var terms = Map<Text, List<Size>>(), scores = Map<Text, List<Int>>()
   for letters, found in ranked {
-    terms[text_of(letters)] = places.numbers_of(found.map(hit => hit.place))
+    term = text_of(letters)
+    terms[term] = places.numbers_of(found.map(hit => hit.place))
+    scores[term] = found.map(hit => hit.score)
   }
 
-  terms
-}
-
-fn scores_of(ranked: Map<Letters, List<Hit>>) -> Map<Text, List<Int>> {
-  var scores = Map<Text, List<Int>>()
-  for letters, found in ranked { scores[text_of(letters)] = found.map(hit => hit.score) }
-
-  scores
+  (terms, scores)
 }
 
 fn label(text: Str) -> Text { copy text.first_bytes(max_label_bytes) }
