@@ -75,6 +75,9 @@ def scan(site, key):
 def fetch(key):
     """Returns the build that a shard names, and the links that each of its terms finds."""
     shard = call("GET", "/shards/" + key)
+    assert shard["scores"].keys() == shard["terms"].keys()
+    for term, scores in shard["scores"].items():
+        assert len(scores) == len(shard["terms"][term]) and scores == sorted(scores, reverse=True)
     links = [shard["pages"][place["page"]]["path"] + "#" + place["anchor"] for place in shard["places"]]
     return shard["build"], {term: sorted(links[n] for n in found) for term, found in shard["terms"].items()}
 
