@@ -69,6 +69,8 @@ None.
   `<title>`, isn't part of a link's text. A link that isn't closed ends at the next link, or with the
   heading that its sign is in.
 - A word is its first 128 letters, both in pages and in what's typed, so a longer prefix finds it.
+- The module knows the letters of its browser's version of Unicode, and the server those of Unicode
+  17. A word with a letter that only one of them knows may be missed, or have its search rejected.
 - Accents matter, so "resume" doesn't find "résumé". Text without spaces, such as Chinese, isn't
   divided into words, so it's found only from the start of a run.
 - Anyone can read the shards, but a page from another origin can't, so the service goes behind the
@@ -88,6 +90,8 @@ None.
   upload, with its name in `field`. A form with no parts removes every page.
 - A build that needs over 3 GiB of memory, or more than the server has left, gets 413
   `index_too_large`, or 507 if other work holds most of the server's. The last build stays.
+  Parts and scores count toward that. A start has no such limit, so saved pages that need more are
+  still served.
 - Uploads that overlap are built one at a time, and the last to be built wins.
 - An upload that gets a 5xx or no reply may still have been saved, and is then served by the next
   start at the latest. It's always safe to send again.
