@@ -22,6 +22,10 @@ None.
     those above the body's.
 13. A search gives exactly the places that all of its words find in one build, even while uploads
     are going on.
+14. No search uses a shard whose fetch began more than 60 seconds before that search did. Until
+    then, an open page may still find a page that an upload removed.
+15. A failed search, or a caller changing its results, never spoils a later search.
+16. The module stores nothing in my browser beyond the page's life, other than by its own cache.
 
 ## Other rules
 - Pages are read as HTML in UTF-8, so Markdown gets no anchors.
@@ -62,8 +66,16 @@ None.
   so no part begins just after one. Nor is a title-case letter such as ǅ a capital.
 - A search's first word, whose order settles ties, is its first of three letters or more. Words that
   are the same once they're lowered and cut to 128 letters count once.
-- If a search's shards name different builds, it fetches all of them again at once. A fetch that
-  fails isn't tried again, and a search has no time limit of its own.
+- If a search's shards name different builds, it fetches all of them again at once, even those that
+  were kept, but shares a fetch that's under way. The new shards replace the kept ones. Its first
+  look is one of its three rounds, even if every shard was kept.
+- A search doesn't try a failed fetch again, and has no time limit of its own. Its other shards are
+  still kept. A reply of 200 that isn't JSON with a shard's fields is a failed fetch.
+- A shard is too old at exactly 60 seconds, by either the time of day or the page's own timer, so time
+  asleep counts. It's also too old if the time of day is set back to before its fetch began.
+- Only shards that have arrived and aren't too old count toward the 20. So a fetch that's under way
+  or fails pushes none out, and any number can be shared. A search needs its shards at the start of
+  each round, in the order that their words were typed, so a longer one leaves its last 20.
 - A shard shows the first 200 bytes of a title or a heading, without a permalink's sign such as ¶.
 - White space around a permalink's sign still parts words. What's never indexed, such as an icon's
   `<title>`, isn't part of a link's text. A link that isn't closed ends at the next link, or with the
