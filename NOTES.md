@@ -67,7 +67,7 @@ None.
 - A search's first word, whose order settles ties, is its first of three letters or more. Words that
   are the same once they're lowered and cut to 128 letters count once.
 - If a search's shards name different builds, it fetches all of them again at once, even those that
-  were kept, but shares a fetch that's under way. The new shards replace the kept ones. Its first
+  were kept, but shares a fetch that's under way. The kept ones go, even if that fails. Its first
   look is one of its three rounds, even if every shard was kept.
 - A search doesn't try a failed fetch again, and has no time limit of its own. Its other shards are
   still kept. A reply of 200 that isn't JSON with a shard's fields is a failed fetch.

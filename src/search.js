@@ -3,6 +3,11 @@
 const minWordSize = 3;
 const maxWordSize = 128;
 const maxRounds = 3;
+const maxAgeMs = 60_000;
+
+// Each key's latest fetch, whether its shard has arrived or not. Searches share these shards, so
+// they never change one, or give a caller any part of one but its strings.
+const fetches = new Map();
 
 // Gives the places that all of the text's words find in one build, best first, each as
 // {path, title, anchor, heading, score}. Titles and headings are plain text.
@@ -43,16 +48,45 @@ function keyOf(word) {
   return [...word].slice(0, minWordSize).join("");
 }
 
-// Gives the shards by their keys. An upload may replace the build between two of the replies.
+// Gives the shards by their keys. An upload may replace the build between two of the fetches.
 async function fetchOneBuild(keys) {
   for (let round = 0; round < maxRounds; round++) {
-    const shards = await Promise.all(keys.map(fetchShard));
+    const shards = await Promise.all(keys.map((key) => shardFor(key, round > 0)));
     if (shards.every((shard) => shard.build === shards[0].build)) {
       return new Map(keys.map((key, at) => [key, shards[at]]));
     }
   }
 
   throw new Error("the site kept changing during the search");
+}
+
+// Ids don't say which of two builds is the newer, so a retry uses no shard that has already arrived.
+function shardFor(key, isRetry) {
+  const latest = fetches.get(key);
+  const isUsable = latest && isFresh(latest) && !(isRetry && latest.hasArrived);
+  const used = isUsable ? latest : startFetch(key);
+  fetches.set(key, used);
+  return used.shard;
+}
+
+function startFetch(key) {
+  const started = { date: Date.now(), timer: performance.now(), hasArrived: false };
+  started.shard = fetchShard(key).then(
+    (shard) => {
+      started.hasArrived = true;
+      return shard;
+    },
+    (error) => {
+      if (fetches.get(key) === started) fetches.delete(key);  // A newer fetch may have its place.
+      throw error;
+    },
+  );
+  return started;
+}
+
+// Neither clock is enough. The timer may stop while a computer sleeps, and the date may be set back.
+function isFresh({ date, timer }) {
+  return [Date.now() - date, performance.now() - timer].every((age) => age >= 0 && age < maxAgeMs);
 }
 
 async function fetchShard(key) {

@@ -36,14 +36,26 @@ export async function upload(pages) {
   await call("PUT", "/pages", key, form);
 }
 
-// Node can't import from an http address, so this does what a browser would.
+// Node can't import from an http address, so this does what a browser would. Each call loads the
+// module anew, with clocks of its own that stand still until `wait` moves them. The page's timer
+// may move by less than the time of day, as it does while a computer sleeps.
 export async function importFrom(address) {
   const reply = await fetch(address);
   assert.match(reply.headers.get("content-type"), /^text\/javascript; charset=utf-8$/);
-  const module = new SourceTextModule(await reply.text(), { initializeImportMeta: (meta) => (meta.url = address) });
+  let date = Date.UTC(2027, 0, 1), timer = 0;
+  const globals = { Date: { now: () => date }, performance: { now: () => timer } };
+  const source = `const { ${Object.keys(globals)} } = import.meta.globals; ${await reply.text()}`;
+  const initializeImportMeta = (meta) => Object.assign(meta, { url: address, globals });
+  const module = new SourceTextModule(source, { initializeImportMeta });
   await module.link(() => assert.fail("the module imports nothing"));
   await module.evaluate();
-  return module.namespace;
+
+  function wait(ms, timerMs = ms) {
+    date += ms;
+    timer += timerMs;
+  }
+
+  return { search: module.namespace.search, wait };
 }
 
 // Imports the module through a proxy that serves only /find/, and logs the shards' keys in `asked`.
@@ -64,8 +76,7 @@ export async function openPage(test, relay = (key, forward) => forward()) {
 
   await once(proxy.listen(0, "127.0.0.1"), "listening");
   test.after(() => proxy.close().closeAllConnections());
-  const { search } = await importFrom(`http://127.0.0.1:${proxy.address().port}/find/search.js`);
-  return { search, asked };
+  return { ...(await importFrom(`http://127.0.0.1:${proxy.address().port}/find/search.js`)), asked };
 }
 
 // A promise with a function that fulfills it.

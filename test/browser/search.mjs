@@ -11,12 +11,13 @@ const filesSite = {
 };
 
 await startServer();
-const direct = await importFrom(`${server}/search.js`);
-const find = async (text) => links(await direct.search(text));
+const load = () => importFrom(`${server}/search.js`);
+const searchAfresh = async (text) => (await load()).search(text);
+const find = async (text) => links(await searchAfresh(text));
 
 test("a search gives the places that all of its words find, from either address", async (t) => {
   await upload(filesSite);
-  for (const { search } of [direct, await openPage(t)]) {
+  for (const { search } of [await load(), await openPage(t)]) {
     const expected = [
       { path: "/a", title: "Files", anchor: "read", heading: "fs.readFile(path)", score: 898 },
       { path: "/a", title: "Files", anchor: "file", heading: "File", score: 808 },
@@ -29,9 +30,9 @@ test("a search gives the places that all of its words find, from either address"
   }
 });
 
-test("each search fetches just its words' shards, once each, past the browser's cache", async (t) => {
+test("a search with nothing kept fetches just its words' shards, once each, past the browser's cache", async (t) => {
   await upload(filesSite);
-  const { search, asked } = await openPage(t);
+  const { search, asked, wait } = await openPage(t);
   const fetched = t.mock.method(globalThis, "fetch");
   for (const [text, keys] of [
     ["FILE, fs read file", ["fil", "rea"]],
@@ -41,6 +42,7 @@ test("each search fetches just its words' shards, once each, past the browser's 
   ]) {
     await search(text);
     assert.deepEqual(asked.splice(0).sort(), keys);
+    wait(60_000);
   }
 
   const calls = fetched.mock.calls.filter((call) => `${call.arguments[0]}`.includes("/find/"));
@@ -129,24 +131,140 @@ test("a search rejects if a fetch fails or its status isn't 200, and the next ma
   }
 });
 
-test("a slow search doesn't affect one that overlaps it", { timeout: 60_000 }, async (t) => {
-  await upload(filesSite);
+// Opens a page and searches for "reads". The reply is held until `release` is called, which may be
+// given another to send in its place.
+async function openWithSlowSearch(t) {
   const [held, released] = [signal(), signal()];
-  const { search, asked } = await openPage(t, async (key, forward) => {
-    const isFirst = asked.length === 1, reply = await forward();
-    if (isFirst) {
-      held.send();
-      await released.received;
-    }
-    return reply;
+  const page = await openPage(t, async (key, forward) => {
+    const isFirst = page.asked.length === 1, reply = await forward();
+    if (!isFirst) return reply;
+    held.send();
+    return (await released.received) ?? reply;
   });
 
-  const slow = search("reads");
+  const slow = page.search("reads");
   await held.received;
+  return { ...page, slow, release: released.send };
+}
+
+test("a fetch that's a minute old holds up no later search, and its end changes nothing", { timeout: 60_000 }, async (t) => {
+  for (const fails of [false, true]) {
+    await upload(filesSite);
+    const { search, asked, wait, slow, release } = await openWithSlowSearch(t);
+    await upload({ "/c": "read file" });
+    wait(60_000);
+    assert.deepEqual(links(await search("read file")), ["/c# 418"]);
+
+    release(fails ? new Response("", { status: 503 }) : undefined);
+    if (fails) await assert.rejects(slow, /503/);
+    else assert.deepEqual(links(await slow), ["/a#read 209"]);
+    assert.deepEqual(links(await search("read")), ["/c# 209"]);
+    assert.deepEqual(asked.sort(), ["fil", "rea", "rea"]);
+  }
+});
+
+test("a slow fetch holds up just those who share it, and its minute is from its start", { timeout: 60_000 }, async (t) => {
+  await upload(filesSite);
+  const { search, asked, wait, slow, release } = await openWithSlowSearch(t);
   await upload({ "/c": "read file" });
-  assert.deepEqual(links(await search("read file")), ["/c# 418"]);
-  released.send();
-  assert.deepEqual(links(await slow), ["/a#read 209"]);
+  wait(59_999);
+  const sharing = search("reads");
+  assert.deepEqual(links(await search("file")), ["/c# 209"]);
+
+  release();
+  for (const places of await Promise.all([slow, sharing])) assert.deepEqual(links(places), ["/a#read 209"]);
+  assert.deepEqual(asked, ["rea", "fil"]);
+  wait(1);
+  assert.deepEqual(links(await search("read")), ["/c# 209"]);
+});
+
+test("typing fetches each shard once", async (t) => {
+  await upload(filesSite);
+  const { search, asked } = await openPage(t);
+  let places;
+  for (let size = 1; size <= 9; size++) places = await search("read file".slice(0, size));
+  assert.deepEqual(links(places), ["/a#read 898", "/a#file 808"]);
+  assert.deepEqual(asked.splice(0), ["rea", "fil"]);
+  assert.deepEqual(links(await search("notes file")), ["/b# 1108"]);
+  assert.deepEqual(asked, ["not"]);
+});
+
+test("an empty shard is kept", async (t) => {
+  await upload(filesSite);
+  const { search, asked } = await openPage(t);
+  for (const text of ["zebra", "zebras"]) assert.deepEqual(await search(text), []);
+  assert.deepEqual(asked, ["zeb"]);
+});
+
+const placesOfFile = ["/a# 699", "/a#file 599", "/a#read 449", "/b# 209"];
+
+test("searches share a fetch that's under way", async (t) => {
+  await upload(filesSite);
+  const { search, asked } = await openPage(t);
+  const found = await Promise.all([search("fil"), search("file")]);
+  assert.deepEqual(found.map(links), [["/a# 699", "/a#file 399", "/a#read 349", "/b# 9"], placesOfFile]);
+  assert.deepEqual(asked, ["fil"]);
+});
+
+test("all who share a failed fetch reject, and the next search tries again", async (t) => {
+  await upload(filesSite);
+  const { search, asked } = await openPage(t, (key, forward) =>
+    asked.length === 1 ? new Response("", { status: 503 }) : forward());
+  await Promise.all(["fil", "file"].map((text) => assert.rejects(search(text), /503/)));
+  assert.deepEqual(asked, ["fil"]);
+  assert.deepEqual(links(await search("file")), placesOfFile);
+  assert.deepEqual(asked, ["fil", "fil"]);
+});
+
+test("a shard is kept for a minute, and using it doesn't extend that", async (t) => {
+  await upload(filesSite);
+  const { search, asked, wait } = await openPage(t);
+  await search("file");
+  wait(59_000);
+  assert.deepEqual(links(await search("file")), placesOfFile);
+  assert.deepEqual(asked, ["fil"]);
+
+  await upload({ "/c": "<p>read file</p>" });
+  wait(2_000);
+  assert.deepEqual(links(await search("file")), ["/c# 209"]);
+  assert.deepEqual(asked, ["fil", "fil"]);
+});
+
+test("no shard outlasts its minute because the computer slept or its date was set back", async (t) => {
+  await upload(filesSite);
+  const { search, asked, wait } = await openPage(t);
+  await search("file");
+  for (const [dateMs, timerMs] of [[60_000, 0], [1_000, 60_000], [-3_600_000, 1_000]]) {
+    asked.length = 0;
+    wait(dateMs, timerMs);
+    await search("file");
+    assert.deepEqual(asked, ["fil"]);
+  }
+});
+
+test("a kept shard is never mixed with another build's, and searches share the retry", async (t) => {
+  await upload(filesSite);
+  const { search, asked } = await openPage(t);
+  await search("read");
+  await upload({ "/c": "read file" });
+  const found = await Promise.all([search("read fil"), search("read file")]);
+  assert.deepEqual(found.map(links), [["/c# 218"], ["/c# 418"]]);
+  assert.deepEqual(links(await search("read")), ["/c# 209"]);
+  assert.deepEqual(asked.sort(), ["fil", "fil", "rea", "rea"]);
+});
+
+test("what a search gives is the caller's to change", async (t) => {
+  await upload(filesSite);
+  const { search, asked } = await openPage(t);
+  for (const places of await Promise.all([search("read file"), search("read")])) {
+    Object.assign(places[0], { score: 0, title: "" });
+    places.length = 0;
+  }
+
+  const again = await search("read file");
+  assert.deepEqual(links(again), ["/a#read 898", "/a#file 808"]);
+  assert.equal(again[0].title, "Files");
+  assert.deepEqual(asked.sort(), ["fil", "rea"]);
 });
 
 test("a search gives just what a scan of the pages gives", async () => {
@@ -154,9 +272,10 @@ test("a search gives just what a scan of the pages gives", async () => {
   for (let count = 0; count < 20; count++) {
     const site = drawSite(count);
     await upload(htmlOf(site));
+    const { search } = await load();
     for (const typed of Array.from({ length: 40 }, drawSearch)) {
       const expected = scan(site, typed);
-      assert.deepEqual(await direct.search(typed), expected, `${typed} in ${JSON.stringify(site)}`);
+      assert.deepEqual(await search(typed), expected, `${typed} in ${JSON.stringify(site)}`);
       found += expected.length;
     }
   }
@@ -164,7 +283,7 @@ test("a search gives just what a scan of the pages gives", async () => {
   assert.ok(found > 1000, `the searches found only ${found} places`);
 });
 
-test("while uploads go on, each of many searches is of one site that was served during it", async () => {
+test("while uploads go on, each search by a new page is of one site that was served during it", async () => {
   const sites = Array.from({ length: 40 }, (_, count) => drawSite(count));
   const searches = Array.from({ length: 200 }, drawSearch);
   await upload(htmlOf(sites[0]));
@@ -180,7 +299,7 @@ test("while uploads go on, each of many searches is of one site that was served 
   async function keepSearching() {
     while (acknowledged < sites.length - 1) {
       const [typed, oldest] = [searches[begun++ % searches.length], acknowledged];
-      const outcome = await direct.search(typed).catch((error) => error);
+      const outcome = await searchAfresh(typed).catch((error) => error);
       const served = sites.slice(oldest, acknowledged + 2);
       if (outcome instanceof Error) {
         // It takes three new builds to spoil three rounds.
@@ -204,12 +323,12 @@ test("the module and the server agree on every letter and mark", async (t) => {
   while (letters.length > 0) words.push(`aaa${letters.splice(0, 8).join("")}`);
 
   await upload({ "/a": words.join(" ") });
-  assert.deepEqual((await direct.search(words.join(" "))).map((place) => place.path), ["/a"]);
+  assert.deepEqual((await searchAfresh(words.join(" "))).map((place) => place.path), ["/a"]);
 });
 
 test("README.md's search box shows titles and headings as plain text", async () => {
   await upload({ "/a": '<title>&lt;img src=x&gt;</title><h2 id="t">Using &lt;b&gt;</h2>', "/b": "using" });
-  const box = await openBox(direct.search);
+  const box = await openBox((await load()).search);
   await box.type("using");
   assert.deepEqual(box.rows(), ["/a#t <img src=x>: Using <b>", "/b# /b"]);
   await box.type("");
@@ -218,11 +337,11 @@ test("README.md's search box shows titles and headings as plain text", async () 
 
 test("README.md's search box never lets a slow answer or failure replace a newer one", async () => {
   await upload(filesSite);
-  const late = signal();
+  const late = signal(), { search } = await load();
   const box = await openBox(async (text) => {
     if (text.endsWith("…")) await late.received;
     if (text.startsWith("fail")) throw new Error("no network");
-    return direct.search(text);
+    return search(text);
   });
 
   await box.type("fail");
