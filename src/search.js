@@ -4,9 +4,10 @@ const minWordSize = 3;
 const maxWordSize = 128;
 const maxRounds = 3;
 const maxAgeMs = 60_000;
+const maxKept = 20;
 
-// Each key's latest fetch, whether its shard has arrived or not. Searches share these shards, so
-// they never change one, or give a caller any part of one but its strings.
+// Each key's latest fetch, whether its shard has arrived or not, with the one that was needed longest
+// ago first. Searches share these shards, so they never change one, or give a caller its objects.
 const fetches = new Map();
 
 // Gives the places that all of the text's words find in one build, best first, each as
@@ -65,6 +66,7 @@ function shardFor(key, isRetry) {
   const latest = fetches.get(key);
   const isUsable = latest && isFresh(latest) && !(isRetry && latest.hasArrived);
   const used = isUsable ? latest : startFetch(key);
+  fetches.delete(key);  // This moves it to the end.
   fetches.set(key, used);
   return used.shard;
 }
@@ -74,6 +76,7 @@ function startFetch(key) {
   started.shard = fetchShard(key).then(
     (shard) => {
       started.hasArrived = true;
+      dropExtraShards();
       return shard;
     },
     (error) => {
@@ -82,6 +85,17 @@ function startFetch(key) {
     },
   );
   return started;
+}
+
+// A shard that's too old, or still on its way, takes no other's room.
+function dropExtraShards() {
+  const arrived = [];
+  for (const [key, latest] of fetches) {
+    if (!isFresh(latest)) fetches.delete(key);
+    else if (latest.hasArrived) arrived.push(key);
+  }
+
+  for (const key of arrived.slice(0, -maxKept)) fetches.delete(key);
 }
 
 // Neither clock is enough. The timer may stop while a computer sleeps, and the date may be set back.

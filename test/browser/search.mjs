@@ -267,6 +267,55 @@ test("what a search gives is the caller's to change", async (t) => {
   assert.deepEqual(asked.sort(), ["fil", "rea"]);
 });
 
+// Gives words such as "k01", each of which has its own shard.
+function numbered(first, last) {
+  return Array.from({ length: last - first + 1 }, (_, at) => `k${`${first + at}`.padStart(2, "0")}`);
+}
+
+test("of 21 shards, the one that was needed longest ago goes", async (t) => {
+  await upload(filesSite);
+  const { search, asked } = await openPage(t);
+  for (const word of [...numbered(1, 20), "k01", "k21"]) await search(word);
+  assert.deepEqual(asked.splice(0), numbered(1, 21));
+  for (const word of ["k01", ...numbered(3, 21)]) await search(word);
+  assert.deepEqual(asked, []);
+  await search("k02");
+  assert.deepEqual(asked, ["k02"]);
+});
+
+test("a search that needs over 20 shards gives its whole answer, and shares all of its fetches", async (t) => {
+  const text = numbered(1, 25).join(" ");
+  await upload({ "/k": `<p>${text}</p>` });
+  for (const searches of [[text], [text, text]]) {
+    const { search, asked } = await openPage(t);
+    for (const places of await Promise.all(searches.map(search))) assert.deepEqual(links(places), ["/k# 5200"]);
+    assert.deepEqual(asked.splice(0).sort(), numbered(1, 25));
+
+    assert.deepEqual(links(await search(text)), ["/k# 5200"]);
+    assert.deepEqual(asked.sort(), numbered(1, 5));
+  }
+});
+
+test("a failed fetch pushes no shard out", async (t) => {
+  await upload(filesSite);
+  const { search, asked } = await openPage(t, (key, forward) => (key === "k21" ? undefined : forward()));
+  await search(numbered(1, 20).join(" "));
+  await assert.rejects(search("k21"));
+  await search(numbered(1, 20).join(" "));
+  assert.deepEqual(asked.sort(), numbered(1, 21));
+});
+
+test("a shard that's too old pushes no other out, however lately it was needed", async (t) => {
+  await upload(filesSite);
+  const { search, asked, wait } = await openPage(t);
+  await search("k01");
+  wait(30_000);
+  for (const word of [...numbered(2, 20), "k01"]) await search(word);
+  wait(30_000);
+  for (const word of ["k21", "k02"]) await search(word);
+  assert.deepEqual(asked, numbered(1, 21));
+});
+
 test("a search gives just what a scan of the pages gives", async () => {
   let found = 0;
   for (let count = 0; count < 20; count++) {
