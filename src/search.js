@@ -108,7 +108,12 @@ async function fetchShard(key) {
   const address = new URL(`shards/${encodeURIComponent(key)}`, import.meta.url);
   const reply = await fetch(address, { cache: "no-cache" });
   if (reply.status !== 200) throw new Error(`${address} gave status ${reply.status}`);
-  return reply.json();
+
+  // A proxy's own JSON, if it were kept, would fail every search for a minute.
+  const shard = await reply.json();
+  const isShard = shard?.build && shard.pages && shard.places && shard.terms && shard.scores;
+  if (!isShard) throw new Error(`${address} gave no shard`);
+  return shard;
 }
 
 // Returns a word's places in the shard's order. Each shard numbers its own places, so these are

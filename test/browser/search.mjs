@@ -216,6 +216,16 @@ test("all who share a failed fetch reject, and the next search tries again", asy
   assert.deepEqual(asked, ["fil", "fil"]);
 });
 
+test("a reply that's JSON but no shard isn't kept", async (t) => {
+  await upload(filesSite);
+  const { scores, ...unscored } = await (await fetch(`${server}/shards/fil`)).json();
+  for (const body of [null, { error: "sign in first" }, unscored]) {
+    const { search, asked } = await openPage(t, (key, forward) => (asked.length === 1 ? Response.json(body) : forward()));
+    await assert.rejects(search("file"));
+    assert.deepEqual(links(await search("file")), placesOfFile);
+  }
+});
+
 test("a shard is kept for a minute, and using it doesn't extend that", async (t) => {
   await upload(filesSite);
   const { search, asked, wait } = await openPage(t);
