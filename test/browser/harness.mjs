@@ -38,12 +38,13 @@ export async function upload(pages) {
 
 // Node can't import from an http address, so this does what a browser would. Each call loads the
 // module anew, with clocks of its own that stand still until `wait` moves them. The page's timer
-// may move by less than the time of day, as it does while a computer sleeps.
-export async function importFrom(address) {
+// may move by less than the time of day, as it does while a computer sleeps. `standIns` replaces
+// other globals, for this module alone.
+export async function importFrom(address, standIns = {}) {
   const reply = await fetch(address);
   assert.match(reply.headers.get("content-type"), /^text\/javascript; charset=utf-8$/);
   let date = Date.UTC(2027, 0, 1), timer = 0;
-  const globals = { Date: { now: () => date }, performance: { now: () => timer } };
+  const globals = { Date: { now: () => date }, performance: { now: () => timer }, ...standIns };
   const source = `const { ${Object.keys(globals)} } = import.meta.globals; ${await reply.text()}`;
   const initializeImportMeta = (meta) => Object.assign(meta, { url: address, globals });
   const module = new SourceTextModule(source, { initializeImportMeta });

@@ -1,13 +1,13 @@
 // Generated sites, and what a search of one should give, worked out from the spec with no index.
 
 let seed = 1;
-function below(limit) {
+export function below(limit) {
   seed = (seed * 48271) % 2147483647;
   return seed % limit;
 }
 
 const some = (most, make) => Array.from({ length: below(most + 1) }, make);
-const pick = (items) => items[below(items.length)];
+export const pick = (items) => items[below(items.length)];
 
 // Few pieces, so that names share parts and keys.
 const pieces = ["read", "Read", "READ", "real", "File", "file", "XML", "s", "Of", "8", "Über", "𐐀𐐨𐐨", "検索"];

@@ -3,6 +3,7 @@ import { test } from "node:test";
 import { isDeepStrictEqual } from "node:util";
 import { openBox } from "./box.mjs";
 import { importFrom, links, openPage, server, signal, startServer, upload } from "./harness.mjs";
+import { checkFetches, checkOutcomes, drawRun } from "./overlap.mjs";
 import { drawSearch, drawSite, htmlOf, scan } from "./scan.mjs";
 
 const filesSite = {
@@ -370,6 +371,18 @@ test("while uploads go on, each search by a new page is of one site that was ser
   }
 
   await Promise.all([uploadTheRest(), ...Array.from({ length: 4 }, keepSearching)]);
+});
+
+test("searches that overlap make just the fetches that the rules call for", async () => {
+  for (let count = 0; count < 100; count++) {
+    const events = await drawRun({ hasUploads: false });
+    checkFetches(events);
+    checkOutcomes(events);
+  }
+});
+
+test("through uploads and failures, no search mixes builds, is over a minute behind or is spoiled by another", async () => {
+  for (let count = 0; count < 100; count++) checkOutcomes(await drawRun({ hasUploads: true }));
 });
 
 test("the module and the server agree on every letter and mark", async (t) => {
