@@ -6,9 +6,11 @@ const maxRounds = 3;
 const maxAgeMs = 60_000;
 const maxKept = 20;
 
-// Each key's latest fetch, whether its shard has arrived or not, with the one that was needed longest
-// ago first. Searches share these shards, so they never change one, or give a caller its objects.
-const fetches = new Map();
+// Each key's latest fetch is in one of these at most. Searches share the shards, so they never change
+// one, or give a caller its objects.
+const underWay = new Map();
+const kept = new Map();
+let needCount = 0;
 
 // Gives the places that all of the text's words find in one build, best first, each as
 // {path, title, anchor, heading, score}. Titles and headings are plain text.
@@ -61,41 +63,45 @@ async function fetchOneBuild(keys) {
   throw new Error("the site kept changing during the search");
 }
 
-// Ids don't say which of two builds is the newer, so a retry uses no shard that has already arrived.
 function shardFor(key, isRetry) {
-  const latest = fetches.get(key);
-  const isUsable = latest && isFresh(latest) && !(isRetry && latest.hasArrived);
-  const used = isUsable ? latest : startFetch(key);
-  fetches.delete(key);  // This moves it to the end.
-  fetches.set(key, used);
+  if (isRetry) kept.delete(key);  // Ids don't say which of two builds is the newer.
+  const latest = underWay.get(key) ?? kept.get(key);
+  const used = latest && isFresh(latest) ? latest : startFetch(key);
+  used.lastNeed = ++needCount;
   return used.shard;
 }
 
 function startFetch(key) {
-  const started = { date: Date.now(), timer: performance.now(), hasArrived: false };
+  const started = { date: Date.now(), timer: performance.now() };
+  kept.delete(key);
+  underWay.set(key, started);
   started.shard = fetchShard(key).then(
     (shard) => {
-      started.hasArrived = true;
-      dropExtraShards();
+      if (endFetch(key, started)) keep(key, started);
       return shard;
     },
     (error) => {
-      if (fetches.get(key) === started) fetches.delete(key);  // A newer fetch may have its place.
+      endFetch(key, started);
       throw error;
     },
   );
   return started;
 }
 
-// A shard that's too old, or still on its way, takes no other's room.
-function dropExtraShards() {
-  const arrived = [];
-  for (const [key, latest] of fetches) {
-    if (!isFresh(latest)) fetches.delete(key);
-    else if (latest.hasArrived) arrived.push(key);
+// Returns false if this fetch grew too old, and a newer one took its place.
+function endFetch(key, started) {
+  return underWay.get(key) === started && underWay.delete(key);
+}
+
+// Shards that are too old go first, so that they take no other's room.
+function keep(newKey, arrived) {
+  kept.set(newKey, arrived);
+  for (const [key, fetched] of kept) {
+    if (!isFresh(fetched)) kept.delete(key);
   }
 
-  for (const key of arrived.slice(0, -maxKept)) fetches.delete(key);
+  const latestNeededFirst = [...kept.keys()].sort((a, b) => kept.get(b).lastNeed - kept.get(a).lastNeed);
+  for (const key of latestNeededFirst.slice(maxKept)) kept.delete(key);
 }
 
 // Neither clock is enough. The timer may stop while a computer sleeps, and the date may be set back.
