@@ -754,6 +754,54 @@ test "callers that overlap see one site, which each upload replaces at one momen
   })
 }
 
+fn upload_alphas(job: TestClient, paths: [Str]) -> Reply {
+  upload(job, paths.map(path => (path, "<p>alpha</p>")))
+}
+
+test "an upload that's overtaken by a later one is refused, even if that one changed no page" {
+  with_server(() => {
+    job = build_job()
+    for _ in 0..2 {
+      (earlier, later) = tasks.all(
+        () => upload_alphas(job.with_slow_body(10s), ["/kept", "/gone"]),
+        () => {
+          wait(5s)
+          upload_alphas(job, ["/kept"])
+        },
+      )
+
+      expect later.status() == 200 and find("alpha") == ["/kept#"]
+      expect earlier.status() == 409 and earlier.text_at("error") == "superseded"
+      expect anonymous().get("/build").body == later.body
+    }
+
+    kill()
+    start([])
+    expect find("alpha") == ["/kept#"]
+    expect upload_alphas(job, ["/kept", "/gone"]).status() == 200
+    expect find("alpha") == ["/gone#", "/kept#"]
+  })
+}
+
+test "a later upload that's refused or still arriving doesn't stop an earlier one" {
+  with_server(() => {
+    job = build_job()
+    _ = tasks.all(
+      () => {
+        expect upload_alphas(job.with_slow_body(10s), ["/kept", "/gone"]).status() == 200
+        expect find("alpha") == ["/gone#", "/kept#"]
+      },
+      () => {
+        wait(5s)
+        expect upload_alphas(job, ["/a#b"]).status() == 400
+        expect upload_alphas(job.with_slow_body(10s), ["/new"]).status() == 200
+      },
+    )
+
+    expect find("alpha") == ["/new#"]
+  })
+}
+
 // This runs many times, each with a different fault inside `simulate`: a crash, a power loss, a
 // full disk or a failed sync, at each write and sync in turn.
 test "whatever fails, an upload takes effect whole or not at all, and can be sent again" {
