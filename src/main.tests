@@ -802,6 +802,67 @@ test "a later upload that's refused or still arriving doesn't stop an earlier on
   })
 }
 
+type Form = whole(Edition) | with_bad_path | cut_short
+type Overlaps = Int where 0 <= it and it <= 3
+
+// An upload that begins a second after the one before, and is still arriving when `overlaps` more
+// have begun.
+data SlowUpload { form: Form, overlaps: Overlaps }
+
+fn SlowUpload.send(self, job: TestClient, over: Duration) -> Reply {
+  sender = job.with_slow_body(over)
+  match @form {
+    :whole(edition) => upload_edition(sender, edition.name)
+    :with_bad_path => upload_alphas(sender, ["/a", "/a#b"])
+    :cut_short => {
+      form = form_of([("/a", "alpha")])
+      sender.with_header("content-type", form.content_type)
+        .call_with_bytes("PUT", "/pages", form.body[..form.body.size - 10])
+    }
+  }
+}
+
+test "however uploads overlap, readers get the one that began last of those that have been saved" (
+  uploads: [SlowUpload; 4],
+) {
+  with_server(() => {
+    job = build_job()
+    _ = upload_edition(job, "one")
+    takes = List.filled_by(4, at => 1s * uploads[at].overlaps + 100ms * (4 - at))
+    ends = List.filled_by(4, at => 1s * at + takes[at])
+    seen = tasks.map_index(4, at => {
+      wait(1s * at)
+      status = uploads[at].send(job, takes[at]).status()
+      (status, fetch_edition("guide").0)
+    })
+
+    for at, (status, served) in seen {
+      if uploads[at].form is not :whole(_) {
+        expect status == 400
+        continue
+      }
+
+      var latest = at
+      for later in at..4 {
+        if uploads[later].form is :whole(_) and ends[later] < ends[at] { latest = later }
+      }
+
+      expect status == if latest == at { 200 } else { 409 }
+      expect uploads[latest].form is :whole(edition) and served == edition.name
+    }
+
+    var last: Text = "one"
+    for it in uploads {
+      if it.form is :whole(edition) { last = edition.name }
+    }
+
+    expect fetch_edition("guide").0 == last
+    power_loss()
+    start([])
+    expect fetch_edition("guide").0 == last
+  })
+}
+
 // This runs many times, each with a different fault inside `simulate`: a crash, a power loss, a
 // full disk or a failed sync, at each write and sync in turn.
 test "whatever fails, an upload takes effect whole or not at all, and can be sent again" {
