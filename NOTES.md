@@ -26,6 +26,7 @@ None.
     then, an open page may still find a page that an upload removed.
 15. A failed search, or a caller changing its results, never spoils a later search.
 16. The module stores nothing in my browser beyond the page's life, other than by its own cache.
+17. An upload never replaces the pages of one that began after it.
 
 ## Other rules
 - Pages are read as HTML in UTF-8, so Markdown gets no anchors.
@@ -104,7 +105,10 @@ None.
   `index_too_large`, or 507 if other work holds most of the server's. The last build stays.
   Parts and scores count toward that. A start has no such limit, so saved pages that need more are
   still served.
-- Uploads that overlap are built one at a time, and the last to be built wins.
+- Uploads that overlap are built one at a time. A superseded one is read and built like any other
+  before it gets its 409, so a bad form, an ended key or too large an index gets its own refusal.
+- An upload whose save is in doubt, as after a disk's error, supersedes the earlier ones as if it had
+  been saved. One that a full disk refuses doesn't.
 - An upload that gets a 5xx or no reply may still have been saved, and is then served by the next
   start at the latest. It's always safe to send again.
 - Keys belong to the site. Any admin can revoke any key, a new password ends none, and a key can only

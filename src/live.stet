@@ -9,6 +9,7 @@ import server/slots
 import ./build { Build }
 import ./site { Site }
 import ./state { State, database }
+import ./upload_order { Order }
 
 pub locked type LiveBuild { build: Frozen<Build> }
 
@@ -37,8 +38,9 @@ pub fn LiveBuild.switch_to(edit self, take next: Frozen<Build>) -> Frozen<Build>
 // have an index a hundred times its size, so a quota on text isn't enough.
 const max_build_bytes = 3 << 30
 
-// Builds `uploaded`, saves it, and then has readers get it. Returns its build.
-pub fn publish(job: SignedIn<Text>, uploaded: Site) -> Frozen<Build> {
+// Builds `uploaded`, saves it, and then has readers get it. Returns its build. `number` is the
+// upload's, from `Order.begin`.
+pub fn publish(job: SignedIn<Text>, number: Size, uploaded: Site) -> Frozen<Build> {
   // Readers are only switched to this upload's build, and only once the store has saved a change.
   claim before Live.switch_to(served) {
     served.id == uploaded.id and saved_state.Database.change returned _
@@ -53,12 +55,37 @@ pub fn publish(job: SignedIn<Text>, uploaded: Site) -> Frozen<Build> {
   claim before State.replace_site(_, saved) { saved == uploaded }
   claim before Live.switch_to(_) { State.replace_site returned _ }
 
+  // Readers only get it if no later upload has been saved, and it then supersedes the earlier ones.
+  claim before Live.switch_to(_) {
+    last Order.is_superseded(asked) returned superseded and asked == number and not superseded
+  }
+
+  claim before Live.switch_to(_) { last Order.note_saved(noted) returned _ and noted == number }
+
   // An upload isn't acknowledged until readers get its build.
   claim if succeeds {
     last Live.switch_to(served) returned _ and identical(served, result)
   }
 
-  publish_saving(uploaded, () => database.change(job, (state, _) => state.replace_site(uploaded)))
+  publish_saving(uploaded, () => save_in_order(job, number, uploaded))
+}
+
+fn save_in_order(job: SignedIn<Text>, number: Size, uploaded: Site) {
+  superseded = Order.is_superseded(number)
+  database.change(job, (state, _) => {
+    // This is inside the change so that a key that has ended still gets its 401.
+    if superseded {
+      fail error.new(409, "a later upload has been saved", code: "superseded")
+    }
+
+    state.replace_site(uploaded)
+  }) catch problem {
+    // It may have been saved all the same.
+    if not problem.had_no_effect() { Order.note_saved(number) }
+    fail problem
+  }
+
+  Order.note_saved(number)
 }
 
 fn publish_saving(uploaded: Site, save: fn() fails error.Error) -> Frozen<Build> {

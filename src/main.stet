@@ -16,11 +16,13 @@ import ./build
 import ./live { Live, LiveBuild }
 import ./search
 import ./state { database }
+import ./upload_order { Order, UploadOrder }
 import ./uploads
 
 // No route saves pages or switches builds except by publishing, whose claims keep the two alike.
 claim never uses state.State.replace_site except [live.publish]
 claim never uses Live.switch_to except [live.publish]
+claim never uses Order.note_saved except [live.publish]
 
 // Nor does one change the store in another way, apart from the admins', which State's rule keeps
 // away from the pages.
@@ -66,7 +68,7 @@ fn main() {
   with saved_state.Store = database.open(saved_state.Options { max_change_bytes: 512 << 20 }) {
     members.add_admin_from_env("ADMIN_NAME", "ADMIN_PASSWORD", database)
 
-    with Live = LiveBuild.restore() {
+    with Live = LiveBuild.restore(), Order = UploadOrder() {
       // Up to four cores serve requests. They share what's provided above, and each has its own
       // copy of anything that's created inside this call.
       cores.each(config.core_count(port), _ => {

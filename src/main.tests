@@ -689,11 +689,11 @@ test "while two uploads race, each shard that readers get is wholly from one bui
       ),
     )
 
-    editions: List<(Text, Text)> = [
-      ("one", first.text_at("build")),
-      ("two", uploads[0].text_at("build")),
-      ("three", uploads[1].text_at("build")),
-    ]
+    var editions: List<(Text, Text)> = [("one", first.text_at("build"))]
+    for at, reply in uploads {
+      if reply.status() == 409 { continue }
+      editions.push((["two", "three"][at], reply.text_at("build")))
+    }
 
     for shards in seen { expect shards.all(edition => editions.has(edition)) }
 
@@ -709,11 +709,13 @@ test "while two uploads race, each shard that readers get is wholly from one bui
 type Edition = one | two | three
 type Step = send(Edition) | fetch_guide | fetch_setup
 
-// Returns the edition that the step uploaded or was sent.
+// Returns the edition that the step uploaded or was sent, or "superseded".
 fn take_step(job: TestClient, step: Step) -> Text {
   match step {
     :send(edition) => {
-      expect upload_edition(job, edition.name).status() == 200
+      reply = upload_edition(job, edition.name)
+      if reply.status() == 409 { return reply.text_at("error") }
+      expect reply.status() == 200
       edition.name
     }
     :fetch_guide => fetch_edition("guide").0
@@ -742,15 +744,19 @@ test "callers that overlap see one site, which each upload replaces at one momen
     start([])
     calls.push([concurrency_check.call(Step.fetch_setup, pace, it => take_step(job, it))])
 
+    // An upload is only superseded by one that was saved while it was under way.
+    history = concurrency_check.merge(calls)
+    saved = history.filter(it => it.request is :send(_) and it.result != "superseded")
+    for call in history.filter(it => it.result == "superseded") {
+      expect saved.any(it => it.start_ms <= call.end_ms and call.start_ms <= it.end_ms)
+    }
+
     first: Text = "one"
-    expect concurrency_check.find_violation(
-      first,
-      concurrency_check.merge(calls),
-      (edit served, call) => {
-        if call.request is :send(edition) { served = edition.name }
-        call.result == served
-      },
-    ) is none
+    expect concurrency_check.find_violation(first, history, (edit served, call) => {
+      if call.result == "superseded" { return true }
+      if call.request is :send(edition) { served = edition.name }
+      call.result == served
+    }) is none
   })
 }
 
@@ -860,6 +866,67 @@ test "however uploads overlap, readers get the one that began last of those that
     power_loss()
     start([])
     expect fetch_edition("guide").0 == last
+  })
+}
+
+test "an upload that's overtaken is still refused for its form or its key" {
+  with_server(() => {
+    ann = admin()
+    (key, job) = (create_key(ann), build_job())
+    (bad_path, revoked, _) = tasks.all(
+      () => upload_alphas(job.with_slow_body(10s), ["/a", "/a#b"]),
+      () => upload_alphas(holder_of(key).with_slow_body(10s), ["/a"]),
+      () => {
+        wait(1s)
+        expect upload_alphas(job, ["/new"]).status() == 200
+        expect ann.delete("/keys/{key.text_at("id")}").status() == 204
+      },
+    )
+
+    expect bad_path.status() == 400 and revoked.status() == 401 and find("alpha") == ["/new#"]
+  })
+}
+
+test "a later upload that the store refuses doesn't stop an earlier one" {
+  with_server(() => {
+    ann = admin()
+    (key, job) = (create_key(ann), build_job())
+    (earlier, revoked, _) = tasks.all(
+      () => upload_alphas(job.with_slow_body(50s), ["/a"]),
+      () => {
+        wait(1s)
+        upload_alphas(holder_of(key).with_slow_body(2s), ["/b"])
+      },
+      () => {
+        wait(2s)
+        expect ann.delete("/keys/{key.text_at("id")}").status() == 204
+        wait(2s)
+        set_disk_fault(:full)
+        expect upload_alphas(job, ["/c"]).status() == 507
+        set_disk_fault(:ok)
+      },
+    )
+
+    expect revoked.status() == 401 and earlier.status() == 200 and find("alpha") == ["/a#"]
+  })
+}
+
+test "an earlier upload doesn't replace a later one whose save is in doubt" {
+  with_server(() => {
+    job = build_job()
+    (earlier, later) = tasks.all(
+      () => upload_alphas(job.with_slow_body(50s), ["/a"]),
+      () => {
+        wait(1s)
+        set_disk_fault(:error)
+        reply = upload_alphas(job, ["/b"])
+        set_disk_fault(:ok)
+        reply
+      },
+    )
+
+    expect later.status() == 503 and earlier.status() == 409
+    expect upload_alphas(job, ["/a"]).status() == 200
   })
 }
 

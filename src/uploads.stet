@@ -7,6 +7,7 @@ import ./html_page
 import ./live
 import ./page { Page }
 import ./site { Site }
+import ./upload_order { Order }
 
 // The most that one upload may take.
 data Quota {
@@ -34,14 +35,19 @@ pub fn add_routes(edit router: http.Router<Text>) {
 fn upload(job: SignedIn<Text>, edit out: http.Stream, request: Request) {
   // What's published is all that was read from the form.
   claim before Site.new(by_path) { last read_pages returned pages and identical(by_path, pages) }
-  claim before live.publish(_, uploaded) {
+  claim before live.publish(_, _, uploaded) {
     any Site.new(_) returned made { uploaded == made }
   }
+
+  // The upload is published under the number that it got before any of its form was read.
+  claim before read_pages(_, _, _, _) { Order.begin returned _ }
+  claim before live.publish(_, number, _) { last Order.begin returned given and number == given }
 
   // The job is only told that all is well, even by an empty reply, once its pages are published.
   claim before http.Stream.send(_, _) { live.publish returned _ }
   claim if succeeds { live.publish returned _ }
 
+  number = Order.begin()
   pages = read_pages(
     request.header("content-type"),
     Quota {},
@@ -50,7 +56,7 @@ fn upload(job: SignedIn<Text>, edit out: http.Stream, request: Request) {
   )
 
   uploaded = request.compute(() => Frozen.of(Site(pages)))
-  out.send(http.json_of(200, live.publish(job, uploaded).summary()))
+  out.send(http.json_of(200, live.publish(job, number, uploaded).summary()))
 }
 
 // Returns the form's pages by their paths, which are the names of its fields. Each is reduced to
