@@ -7,6 +7,7 @@ import shutil
 import string
 import subprocess
 import sys
+import tempfile
 import textwrap
 from pathlib import Path
 from urllib.parse import unquote, urlsplit
@@ -32,22 +33,45 @@ def readme_command():
     return textwrap.dedent(paragraphs[at + 1]).replace("127.0.0.1:8080", ADDRESS)
 
 
-def upload(names, key):
-    """Uploads a folder of these files, and returns the path that a search gives for each."""
-    shutil.rmtree("site", ignore_errors=True)
+def make_site(names, links=()):
+    """Returns a new folder with these files, titled by their positions, and these links to their targets."""
+    site = Path(tempfile.mkdtemp(dir="."), "site")
+    site.mkdir()
     for number, name in enumerate(names):
-        file = Path("site", name)
-        file.parent.mkdir(parents=True, exist_ok=True)
-        file.write_text(f"<title>{number}</title><p>alpha</p>")
+        (site / name).parent.mkdir(parents=True, exist_ok=True)
+        (site / name).write_text(f"<title>{number}</title><p>alpha</p>")
+    for name, target in links:
+        (site / name).symlink_to(target)
+    return site
 
+
+def run_command(site, key):
     env = dict(os.environ, KEY=key, no_proxy="*")
-    done = subprocess.run(["bash", "-c", readme_command()], cwd="site", env=env, capture_output=True, timeout=120)
+    return subprocess.run(["bash", "-c", readme_command()], cwd=site, env=env, capture_output=True, timeout=120)
+
+
+def upload_site(site, key):
+    """Returns each path that a search then finds, with the position of its file."""
+    done = run_command(site, key)
     assert done.returncode == 0, (done.stdout, done.stderr[:300])
-    assert json.loads(done.stdout)["pages"] == len(names), done.stdout
 
     shard = call("/shards/alp")
     found = [shard["pages"][shard["places"][place]["page"]] for place in shard["terms"]["alpha"]]
-    return {names[int(page["title"])]: page["path"] for page in found}
+    assert json.loads(done.stdout)["pages"] == len(found), done.stdout
+    return {page["path"]: int(page["title"]) for page in found}
+
+
+def expect_failure(site, key):
+    before = call("/build")
+    done = run_command(site, key)
+    assert done.returncode != 0 and call("/build") == before, (done.stdout, done.stderr[:300])
+
+
+def upload(names, key):
+    """Uploads a folder of these files, and returns the path that a search gives for each."""
+    found = upload_site(make_site(names), key)
+    assert len(found) == len(names), (len(found), len(names))
+    return {names[number]: path for path, number in found.items()}
 
 
 def check_examples(key):
@@ -55,6 +79,24 @@ def check_examples(key):
     paths = upload(names, key)
     assert [paths[name] for name in names[:4]] == ["/guide/setup.html", "/c%23.html", "/what%3F.html", "/100%25.html"]
     assert [unquote(paths[name]) for name in names] == ["/" + name for name in names], paths
+
+
+def check_dots_and_links(key):
+    names = ["index.html", ".NET/intro.html", "Widget/.ctor.html", "old.html/c.html", "../v2/a.html", "../v2/sub/b.html"]
+    found = upload_site(make_site(names, [("Widget/up", ".."), ("latest", "../v2")]), key)
+    assert list(found) == [
+        "/.NET/intro.html",
+        "/Widget/.ctor.html",
+        "/index.html",
+        "/latest/a.html",
+        "/latest/sub/b.html",
+        "/old.html/c.html",
+    ], found
+
+
+def check_missing_pages(key):
+    expect_failure(make_site([]), key)
+    expect_failure(make_site(["index.html"], [("lost.html", "nothing")]), key)
 
 
 def check_any_names(key):
@@ -86,6 +128,8 @@ def main():
         key = call("/keys", {"label": "CI", "password": LOGIN["password"]}, token)["key"]
         check_any_names(key)
         check_examples(key)
+        check_dots_and_links(key)
+        check_missing_pages(key)
     finally:
         server.kill()
 
