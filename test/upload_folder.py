@@ -3,6 +3,7 @@
 import itertools
 import json
 import os
+import random
 import shutil
 import string
 import subprocess
@@ -16,6 +17,9 @@ from urllib.request import ProxyHandler, Request, build_opener
 README = Path(__file__).resolve().parent.parent / "README.md"
 ADDRESS = "127.0.0.1:" + os.environ["PORT"]
 LOGIN = {"name": "ann", "password": "a long password"}
+
+# Root can read any file, unless it gives up that power.
+SHELL = ["setpriv", "--bounding-set=-dac_override,-dac_read_search", "bash"] if os.geteuid() == 0 else ["bash"]
 
 
 def call(path, body=None, token=None):
@@ -47,7 +51,7 @@ def make_site(names, links=()):
 
 def run_command(site, key):
     env = dict(os.environ, KEY=key, no_proxy="*")
-    return subprocess.run(["bash", "-c", readme_command()], cwd=site, env=env, capture_output=True, timeout=120)
+    return subprocess.run([*SHELL, "-c", readme_command()], cwd=site, env=env, capture_output=True, timeout=120)
 
 
 def upload_site(site, key):
@@ -106,7 +110,6 @@ def check_any_names(key):
     signs = [sign for sign in string.punctuation + " é" if sign not in "/\\"] + ["%22", "%0A", "%2F", ";type=", "=@"]
     pairs = [first + second for first, second in itertools.product(signs, repeat=2)]
     names = [name for it in pairs for name in [f"{it}a.html", f"a{it}b{it}.html", f"{it}d{it}/a.html"]]
-    names = [name for name in names if not name.startswith(".")]  # As in any glob, those are hidden.
 
     paths = upload(names, key)
     for name in names:
@@ -115,9 +118,88 @@ def check_any_names(key):
         assert paths[name] == "/" + name or any(sign in name for sign in special), (name, paths[name])
 
 
+def draw_folder(rng, path, depth, folders):
+    """Makes a folder, and returns its entries by name. A file is True, and a folder is its own entries."""
+    path.mkdir()
+    entries = {}
+    folders.append((path, entries))
+    for name in rng.sample(["a", ".b", "..c", "a.html", ".b.html", ".html", "-d.html", "*.html", "e.htm"], rng.randint(0, 4)):
+        if depth < 2 and rng.random() < 0.4:
+            entries[name] = draw_folder(rng, path / name, depth + 1, folders)
+        else:
+            (path / name).write_text("<title>0</title><p>alpha</p>")
+            entries[name] = True
+    return entries
+
+
+def add_obstacle(rng, folder, locked):
+    """Adds a page or a folder that can't be uploaded."""
+    kind = rng.choice(["lost", "loop", "pipe", "name", "page", "folder", "behind"])
+    if kind in ("lost", "loop"):
+        (folder / "x.html").symlink_to("nothing" if kind == "lost" else "x.html")
+    elif kind == "pipe":
+        os.mkfifo(folder / "x.html")
+    elif kind == "name":
+        (folder / rng.choice(["x\\y.html", "x\ny.html", "x\ry.html", "x\ty.html"])).write_text("alpha")
+    elif kind == "page":
+        (folder / "x.html").touch(mode=0)
+    elif kind == "folder":
+        (folder / "x").mkdir(mode=rng.choice([0, 0o100, 0o400]))
+    else:
+        (folder / "x").symlink_to(locked / "inner")
+
+
+def paths_below(entries, prefix, around):
+    """Lists the paths that the ticket asks for, and None for each obstacle."""
+    if any(entries is outer for outer in around):
+        return []
+    paths = []
+    for name, entry in entries.items():
+        if isinstance(entry, dict):
+            paths += paths_below(entry, f"{prefix}/{name}", around + [entries])
+        elif entry is None:
+            paths.append(None)
+        elif name.endswith(".html"):
+            paths.append(f"{prefix}/{name}")
+    return paths
+
+
+def check_any_folders(key):
+    """Draws a site and a folder beside it, with links between them, and sometimes an obstacle in either."""
+    for seed in range(150):
+        rng, top, folders = random.Random(seed), Path(tempfile.mkdtemp(dir=".")).resolve(), []
+        site = draw_folder(rng, top / "site", 0, folders)
+        draw_folder(rng, top / "beside", 1, folders)
+        (top / "page").write_text("<title>0</title><p>alpha</p>")
+        (top / "locked/inner").mkdir(parents=True)
+        (top / "locked").chmod(0)
+
+        for name in rng.sample(["up", ".up", "link.html", "latest"], rng.randint(0, 4)):
+            path, entries = rng.choice(folders)
+            target, entries[name] = rng.choice(folders + [(top / "page", True)])
+            (path / name).symlink_to(os.path.relpath(target, path))
+        (rng.choice(folders)[0] / "lost.png").symlink_to("nothing")
+        if rng.random() < 0.4:
+            path, entries = rng.choice(folders)
+            add_obstacle(rng, path, top / "locked")
+            entries["x"] = None
+
+        expected = paths_below(site, "", [])
+        try:
+            if not expected or None in expected:
+                expect_failure(top / "site", key)
+            else:
+                found = upload_site(top / "site", key)
+                assert sorted(found) == sorted(expected), (found, expected)
+        except AssertionError as problem:
+            raise AssertionError(f"seed {seed}: {problem}") from None
+        finally:
+            subprocess.run(["chmod", "-R", "u+rwx", top], check=True)
+
+
 def main():
-    if not shutil.which("bash") or not shutil.which("curl"):
-        Path(os.environ["SKIP_FILE"]).write_text("README.md's command needs bash and curl")
+    if not all(shutil.which(it) for it in [SHELL[0], "bash", "curl"]):
+        Path(os.environ["SKIP_FILE"]).write_text("README.md's command needs bash and curl, and as root this needs setpriv")
         sys.exit(0)
 
     env = dict(os.environ, ADMIN_NAME=LOGIN["name"], ADMIN_PASSWORD=LOGIN["password"])
@@ -126,6 +208,7 @@ def main():
         assert server.stdout.readline().startswith(b"ready"), "the server didn't start"
         token = call("/login", LOGIN)["token"]
         key = call("/keys", {"label": "CI", "password": LOGIN["password"]}, token)["key"]
+        check_any_folders(key)
         check_any_names(key)
         check_examples(key)
         check_dots_and_links(key)
