@@ -27,6 +27,7 @@ None.
 15. A failed search, or a caller changing its results, never spoils a later search.
 16. The module stores nothing in my browser beyond the page's life, other than by its own cache.
 17. An upload never replaces the pages of one that began after it.
+18. The command for a folder uploads every page below it, or fails and changes nothing.
 
 ## Other rules
 - Pages are read as HTML in UTF-8, so Markdown gets no anchors.
@@ -101,6 +102,11 @@ None.
 - A path starts with one `/`, has at most 1,024 bytes, and has no `#`, `\` or ASCII control character.
   A bad or repeated path, a file that isn't UTF-8, or a field that isn't a file gets 400 for the whole
   upload, with its name in `field`. A form with no parts removes every page.
+- To the command for a folder, a page is anything but a folder whose name ends in `.html`. It fails
+  if one isn't a plain file or has no good path, or if it can't tell where a link leads. It skips a
+  link to nothing that isn't named as a page.
+- That command is inside just the folders that it has walked through. So it follows a link to a
+  folder above the one where it began, and uploads a folder once for each link to it.
 - A build that needs over 3 GiB of memory, or more than the server has left, gets 413
   `index_too_large`, or 507 if other work holds most of the server's. The last build stays.
   Parts and scores count toward that. A start has no such limit, so saved pages that need more are
