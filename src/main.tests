@@ -431,6 +431,31 @@ test "a result links to the anchor on its heading's permalink" {
   })
 }
 
+test "a section's first heading links to the section, even if there's text before it" {
+  with_server(() => {
+    method = `<section id="method.truncate"><a href="src">Source</a><h4>fn truncate</h4></section>`
+    api = `<h5 id="examples">Examples</h5>` + method
+    expect places_found(api, "truncate") == [("method.truncate", "fn truncate")]
+    expect places_found(api, "source") == [("examples", "Examples")]
+
+    others = """
+      <section id="s">Source<h3>Beta</h3><h3>Gamma</h3></section>
+      <div id="d">Source<h3>Delta</h3></div>
+      """
+    for term in ["beta", "gamma", "delta"] { expect places_found(others, term) == [("s", "Beta")] }
+  })
+}
+
+test "a section's id is its heading's last choice, and isn't one if the page used it earlier" {
+  with_server(() => {
+    nearer = `<section id="s">Source<a id="t"></a><h3>Beta</h3></section>`
+    expect places_found(nearer, "beta") == [("t", "Beta")]
+
+    used = `<h2 id="s">Alpha</h2><section id="s">Source<h3>Beta</h3></section>`
+    expect places_found(used, "beta") == [("s", "Alpha")]
+  })
+}
+
 test "a result doesn't link to an id that its page used earlier" {
   with_server(() => {
     outside = """
