@@ -45,9 +45,9 @@ table Kind   | element: Str | role: Str    | is_block: Bool | contents: Contents
   subheading | "h3"         | "none"       | true           | :indexed
   link       | "a"          | "link"       | false          | :indexed
   span       | "span"       | "none"       | false          | :indexed
+  section    | "section"    | "region"     | true           | :indexed
   paragraph  | "p"          | "none"       | true           | :indexed
   div        | "div"        | "none"       | true           | :indexed
-  section    | "section"    | "region"     | true           | :indexed
   nav        | "nav"        | "none"       | true           | :navigation
   div_menu   | "div"        | "navigation" | true           | :navigation
   span_menu  | "span"       | "navigation" | false          | :navigation
@@ -133,7 +133,7 @@ fn draw_nodes(edit rng: random.Rng, around: [Kind]) -> List<Node> {
 fn draw_element(edit rng: random.Rng, around: [Kind]) -> Element {
   // The first few are drawn more often, so that many pages have several sections.
   choices = Kind.all.filter(it => it.fits_in(around))
-  kind = pick(edit rng, choices.first_items(pick(edit rng, [4, 100])))
+  kind = pick(edit rng, choices.first_items(pick(edit rng, [4, 5, 100])))
   (id, name) = (draw_id(edit rng), draw_id(edit rng))
   children = draw_nodes(edit rng, around + [kind])
   Element { kind, id, name, children, is_left_open: rng.below(2) == 0 }
@@ -213,8 +213,9 @@ fn Picture.html(self) -> Text {
 }
 
 // What a reader meets on the way down the indexed part of a page. An anchor is only met at the
-// element that it leads to, and only if a browser has somewhere to scroll to.
-type Sight = letters(Letters) | gap | punctuation | anchor(Id) | heading(List<Sight>)
+// element that it leads to, and only if a browser has somewhere to scroll to. A heading has what's
+// inside it, and its parent's anchor if that's a <section> and this is the first heading there.
+type Sight = letters(Letters) | gap | punctuation | anchor(Id) | heading(List<Sight>, Id?)
 
 fn ids_in(nodes: [Node]) -> List<Id> {
   nodes.flat_map(node => match node {
@@ -282,11 +283,24 @@ fn Element.sights(self, edit anchors: Anchors) -> List<Sight> {
   if @kind.contents is :framed { return [:gap] }
 
   own = if @kind.is_heading() or not anchors.is_in_picture { first_uses.first() } else { none }
-  inside = [own].filter_map(id => Sight.anchor(try id)) + sights_of(@children, edit anchors)
+  var inside = [own].filter_map(id => Sight.anchor(try id))
+  for child in @children {
+    var seen = sights_of([child], edit anchors)
+    is_first = @kind is :section and not inside.any(it => it is :heading(_, _))
+    if is_first
+        and child is :element(it)
+        and it.kind.is_heading()
+        and seen[0] is :heading(held, _) {
+      seen = [:heading(held, own)]
+    }
+
+    inside.append(seen)
+  }
+
   if @kind.contents is :navigation {
     [:gap]
   } else if @kind.is_heading() {
-    [:heading(inside)]
+    [:heading(inside, none)]
   } else if @kind.is_block {
     [Sight.gap] + inside + [Sight.gap]
   } else {
@@ -301,7 +315,7 @@ fn words_seen(sights: [Sight]) -> List<Text> {
   written = sights.map(sight => match sight {
     :letters(it) => copy it.typed
     :anchor(_) => ""
-    :gap | :punctuation | :heading(_) => " "
+    :gap | :punctuation | :heading(_, _) => " "
   })
 
   written.join("").words().filter(word => word.char_count() >= 3).map(word => copy word)
@@ -314,9 +328,10 @@ fn anchors_in(sights: [Sight]) -> List<Id> {
 fn expected_listings(sights: [Sight]) -> List<Listing> {
   var listings = List<Listing>(), listing = Listing {}, start = 0
   for at, sight in sights {
-    :heading(inside) = sight else continue
+    :heading(inside, of_section) = sight else continue
     last_text = sights[..at].find_last_where(it => it is not :gap | :anchor(_)) else -1
-    if (anchors_in(inside).first() else anchors_in(sights[last_text + 1..at]).last()) is some(id) {
+    before = anchors_in(sights[last_text + 1..at]).last()
+    if (anchors_in(inside).first() else before else of_section) is some(id) {
       listings.push(Listing { ..listing, body: words_seen(sights[start..at]) })
       (listing, start) = (Listing { anchor: id.name }, at)
     }
