@@ -13,7 +13,7 @@ None.
 6. An upload takes effect whole or not at all, and one that was acknowledged survives a crash.
 7. A shard is compressed when it's built, and not when I ask for it.
 8. A result's anchor is either the top of the page, or an id whose first use on the page is on that
-   result's heading, inside it or just before it.
+   result's heading, inside it, just before it, or on the `<section>` whose first heading it is.
 9. Putting a sign in an empty `#` link changes no anchor and no heading that's shown.
 10. Once an admin's removal is acknowledged, no password, token or key of theirs changes anything,
     even after a crash.
@@ -45,10 +45,12 @@ None.
   what's open inside it, and an `<svg>` that's left open can cost a later `<a name>` its anchor.
 - Blocks, line breaks, navigation, pictures, formulas, players, frames and inputs part words, at
   both their ends. Markup such as `<b>` doesn't.
-- A heading's anchor is its own `id`, or else the first inside it, or else the last before it with no
-  indexed text between. `<a name>` counts as an `id`, except in SVG, and so does either on a
-  permalink, whose sign isn't text. An id that the page has already used is passed over. A heading
-  that's left with none belongs to the section above it, but still ranks as a heading.
+- In choosing a heading's anchor, only indexed text counts as text. `<a name>` counts as an `id`,
+  except in SVG, and so does either on a permalink, whose sign isn't text. An id that the page has
+  already used is passed over. A heading that's left with none belongs to the section above it, but
+  still ranks as a heading.
+- Only a `<section>`'s own child takes its id across text. A heading that's wrapped in a `<header>`,
+  a `<div>` or a link doesn't, though it still counts as that section's first.
 - A menu isn't text between an anchor and its heading. So in `<div id="x"><nav>…</nav><h2>`, the
   heading gets `x`, which leads to the menu's top.
 - An id is used once any earlier element has it, even one that isn't indexed. An id in navigation,

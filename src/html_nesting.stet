@@ -2,8 +2,13 @@
 // browser ignores. Otherwise a menu or a heading that's left open would take the rest of the page.
 import html { Tag, Token }
 
+// The position of each heading's parent's start tag, by the position of the heading's own.
+pub type Parents = Map<Size, Size>
+
+pub data Markup { tokens: List<Token>, parents: Parents }
+
 // A link gets no end tag that it lacks, since a browser carries one on past its parent's end.
-pub fn nested_tokens(source: Str) -> List<Token> {
+pub fn nested(source: Str) -> Markup {
   var nesting = Nesting {}, tokenizer = html.tokenizer(source)
   while tokenizer.next() is some(token) {
     match take token {
@@ -14,7 +19,7 @@ pub fn nested_tokens(source: Str) -> List<Token> {
   }
 
   nesting.close_from(0)
-  take nesting.tokens
+  Markup { tokens: take nesting.tokens, parents: take nesting.parents }
 }
 
 // How hard an element is to close by any tag but its own end tag, from the easiest.
@@ -52,12 +57,13 @@ fn family_of(name: Str) -> Str {
   if is_heading(name) { "h1" } else { name }
 }
 
-data OpenElement { name: Text, firmness: Firmness }
+data OpenElement { name: Text, firmness: Firmness, start: Size }
 
 // `by_firmness` and `by_family` hold positions in `open`, so that no tag has to search it. Few tags
 // need `by_family`, so it only covers the first `filed` elements until one does.
 type Nesting {
   tokens: List<Token> = [],
+  parents: Parents = Map(),
   open: List<OpenElement> = [],
   by_firmness: List<List<Size>> = List.filled(Firmness.all.size, []),
   by_family: Map<Text, List<Size>> = Map(),
@@ -71,11 +77,13 @@ fn Nesting.start(edit self, take tag: Tag) {
     @close_from(@open.size - 1)
   }
 
+  if is_heading(tag.name) and @open.last() is some(parent) { @parents[@tokens.size] = parent.start }
+
   opens = not html.is_void(tag.name) and not is_whole_page(tag.name)
   is_empty = tag.is_self_closing and (tag.foreign or tag.name is "svg" | "math")
   if opens {
     @by_firmness[Int(firmness)].push(@open.size)
-    @open.push(OpenElement { name: tag.name, firmness })
+    @open.push(OpenElement { name: tag.name, firmness, start: @tokens.size })
   }
 
   @tokens.push(:start(tag))

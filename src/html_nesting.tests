@@ -1,5 +1,5 @@
 fn written(source: Str) -> Text {
-  nested_tokens(source)
+  nested(source).tokens
     .map(token => match token {
       :start(tag) => "<{tag.name}>"
       :end(name) => "</{name}>"
@@ -43,11 +43,11 @@ test written {
 
 type Name = div | p | span | h2 | h3 | li | ul | td | tr | table | template | svg | title | hr
 
-type Markup = start(Name) | self_closing(Name) | end(Name) | text
+type Piece = start(Name) | self_closing(Name) | end(Name) | text
 
-test "any tags come out properly nested, with all of the text" (drawn: List<Markup>) {
+test "any tags come out properly nested, with all of the text" (drawn: List<Piece>) {
   source = drawn
-    .map(markup => match markup {
+    .map(piece => match piece {
       :start(it) => "<{it.name}>"
       :self_closing(it) => "<{it.name}/>"
       :end(it) => "</{it.name}>"
@@ -56,7 +56,7 @@ test "any tags come out properly nested, with all of the text" (drawn: List<Mark
     .join("")
 
   var open = List<Text>()
-  for token in nested_tokens(source) {
+  for token in nested(source).tokens {
     if token is :start(tag) and tag.name != "hr" { open.push(tag.name) }
     if token is :end(name) { expect open.pop() == name }
   }
@@ -67,5 +67,5 @@ test "any tags come out properly nested, with all of the text" (drawn: List<Mark
 // If each end tag searched the open elements, this would take billions of steps.
 test "a page of end tags that close nothing takes no longer than its size warrants" {
   source = "<b>" + "<div>".repeat(50_000) + each("</b>", "</ul>").repeat(50_000)
-  expect nested_tokens(source).size == 100_002
+  expect nested(source).tokens.size == 100_002
 }

@@ -1,15 +1,16 @@
 // Reads a page's title, headings and text from its HTML.
 import html { Tag, Token }
 import unicode
-import ./html_nesting { is_heading, is_link }
+import ./html_nesting { Markup, is_heading, is_link }
 import ./html_sections {
   Anchors, anchors_of, is_embedded, is_section_at, leads_to, sections_of, starts_heading, tidy,
 }
 import ./page { Page, Section }
 
-spec fn has_own_anchor(section: Section, tokens: [Token]) -> Bool {
+spec fn has_own_anchor(section: Section, markup: Markup) -> Bool {
   any at: Size, start: Size {
-    leads_to(tokens, section.anchor, at) and is_section_at(section, indexed(tokens), at, start)
+    leads_to(markup.tokens, section.anchor, at)
+      and is_section_at(section, indexed(markup.tokens), markup.parents, at, start)
   }
 }
 
@@ -17,33 +18,34 @@ pub fn read_page(source: Str) -> Page {
   // An anchor is the top of the page, or else it leads a browser to its section's heading.
   claim result.sections.first()?.anchor == ""
   claim every i in 1..result.sections.size {
-    has_own_anchor(result.sections[i], page_tokens(source))
+    has_own_anchor(result.sections[i], page_markup(source))
   }
 
   // An indexed heading whose id leads to it gets that anchor.
   claim every at: Size, id: Text {
-    if leads_to(page_tokens(source), id, at) and starts_heading(indexed(page_tokens(source))[at]) {
+    if leads_to(page_markup(source).tokens, id, at)
+        and starts_heading(indexed(page_markup(source).tokens)[at]) {
       result.sections.any(it => it.anchor == id)
     }
   }
 
   // A link leads to its element whether or not that's indexed, so anchors are found first.
-  tokens = page_tokens(source)
+  Markup { tokens, parents } = page_markup(source)
   (title, anchors) = (title_of(tokens), drawn_anchors(tokens))
-  Page { title, sections: sections_of(indexed(tokens), anchors) }
+  Page { title, sections: sections_of(indexed(tokens), parents, anchors) }
 }
 
-// Returns the page's tokens, with blanks for those that are no part of it.
-fn page_tokens(source: Str) -> List<Token> {
-  var tokens = html_nesting.nested_tokens(source)
-  for at in 0..tokens.size {
-    if tokens[at] is :start(tag) and is_inert(tag) {
-      size = element_size(tokens[at..], tag)
-      blank(edit tokens[at + 1..at + size - 1])
+// Returns the page's markup, with blanks for the tokens that are no part of it.
+fn page_markup(source: Str) -> Markup {
+  var markup = html_nesting.nested(source)
+  for at in 0..markup.tokens.size {
+    if markup.tokens[at] is :start(tag) and is_inert(tag) {
+      size = element_size(markup.tokens[at..], tag)
+      blank(edit markup.tokens[at + 1..at + size - 1])
     }
   }
 
-  tokens
+  markup
 }
 
 // Leaves out the anchors that a browser may have nowhere to scroll to, unless they're a heading's.

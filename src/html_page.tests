@@ -71,6 +71,43 @@ test "a heading that can't be linked to stays in the section above it" {
     == ["# []", "#a [One|Two] before after"]
 }
 
+test "a heading with no other anchor has that of its parent <section>, if it's the first there" {
+  before = each(
+    "<p>Source",
+    "<p><a href=/>Source</p>",
+    "<a href=/>Source<a href=/></a>",
+    "Source<img><nav><h2>Menu</h2></nav>",
+    "<section id=b>Source</section>",
+  )
+  expect outline("<section id=a>{before}<h2>Setup</h2>Run") == ["# [] Source", "#a [Setup] Run"]
+}
+
+test "no other heading has a section's anchor across text" {
+  source = each(
+    "<section id=a>Source</section><h2>Setup</h2>",
+    "<section id=a>Source<div><h2>Setup</h2>",
+    "<section id=a>Source<a href=/><h2>Setup</h2>",
+    "<section id=a><section>Source<h2>Setup</h2>",
+    "<section id=a role=main>Source<h2>Setup</h2>",
+    "<svg><foreignObject><section id=a>Source<h2>Setup</h2>",
+    "<math><section id=a>Source<h2>Setup</h2>",
+  )
+  expect outline(source) == ["# [Setup] Source"]
+  expect outline("<section id=a>Source<div><h2>One</h2></div><h2>Two</h2>")
+    == ["# [One|Two] Source"]
+}
+
+test "a section that begins inside a heading gives its anchor to just one heading" {
+  inside = "One<section id=a>Source<h3>Two</h3></section></h2>"
+  expect outline("<h2>{inside}") == ["# []", "#a [One Source|Two]"]
+  expect outline("<h2 id=b>{inside}") == ["# []", "#b [One Source]", "#a [Two]"]
+}
+
+// If each heading were traced back to its parent, this would take billions of steps.
+test "a section with many headings takes no longer than its size warrants" {
+  expect read_page("<section id=a>" + "text<h2></h2>".repeat(50_000)).sections.size == 2
+}
+
 test "a link uses both its id and its name" {
   expect outline(`<a id="a" name="b">Hello</a><h2><a name="b">Setup</a></h2>`)
     == ["# [Setup] Hello"]
@@ -219,6 +256,8 @@ const fragments: List<Text> = [
   "</title>",
   "<svg>",
   `<img role="main">`,
+  `<section id="c">`,
+  "</section>",
   "word",
   "<",
 ]

@@ -2,7 +2,7 @@
 import html { Token }
 import unicode
 import html/appearance
-import ./html_nesting { is_heading }
+import ./html_nesting { Parents, is_heading }
 import ./page { Section }
 
 spec fn has_id(token: Token, anchor: Str) -> Bool {
@@ -86,17 +86,35 @@ pub spec fn is_at_heading(content: [Token], at: Int, start: Int) -> Bool {
     and every i in at..start { not is_heading_tag(content[i]) and not has_text(content[i]) }
 }
 
-// The section shows the heading that starts at `start`, and the element at `at` is at that heading.
-pub spec fn is_section_at(section: Section, content: [Token], at: Size, start: Size) -> Bool {
-  is_at_heading(content, at, start) and section.headings.first() == heading_text(content, start)
+// The element at `at` is a <section>, and the first heading in it is its child, at `start`.
+spec fn is_headed_by(content: [Token], parents: Parents, at: Size, start: Size) -> Bool {
+  at < start < content.size
+    and content[at] is :start(tag)
+    and tag.name == "section"
+    and starts_heading(content[start])
+    and parents.get(start) == at
+    and every i in at..start { not starts_heading(content[i]) }
+}
+
+// The section shows the heading that starts at `start`, and the element at `at` is at that heading,
+// or is headed by it.
+pub spec fn is_section_at(
+  section: Section,
+  content: [Token],
+  parents: Parents,
+  at: Size,
+  start: Size,
+) -> Bool {
+  (is_at_heading(content, at, start) or is_headed_by(content, parents, at, start))
+    and section.headings.first() == heading_text(content, start)
 }
 
 // The first section is always the top of the page, even if that has no text.
-pub fn sections_of(content: [Token], anchors: Anchors) -> List<Section> {
+pub fn sections_of(content: [Token], parents: Parents, anchors: Anchors) -> List<Section> {
   claim result.first()?.anchor == ""
   claim every i in 1..result.size {
     any at: Size, start: Size {
-      anchors.get(at) == result[i].anchor and is_section_at(result[i], content, at, start)
+      anchors.get(at) == result[i].anchor and is_section_at(result[i], content, parents, at, start)
     }
   }
 
@@ -111,7 +129,8 @@ pub fn sections_of(content: [Token], anchors: Anchors) -> List<Section> {
   while done < content.size {
     invariant every i in 1..sections.size {
       any at: Size, start: Size {
-        anchors.get(at) == sections[i].anchor and is_section_at(sections[i], content, at, start)
+        anchors.get(at) == sections[i].anchor
+          and is_section_at(sections[i], content, parents, at, start)
       }
     }
 
@@ -126,7 +145,9 @@ pub fn sections_of(content: [Token], anchors: Anchors) -> List<Section> {
     if start == content.size { break }
 
     heading = heading_text(content, start)
-    if find_anchor(content, anchors, done, start) is some(at) {
+    found = find_anchor(content, anchors, done, start)
+      else find_parent_anchor(content, parents, anchors, sections[sections.size - 1].anchor, start)
+    if found is some(at) {
       sections.push(Section { anchor: anchors[at], headings: [heading] })
     } else {
       sections[sections.size - 1].headings.push(heading)
@@ -152,6 +173,32 @@ fn find_anchor(content: [Token], anchors: Anchors, done: Size, start: Size) -> S
   for at in reverse done..start {
     if has_text(content[at]) or is_heading_tag(content[at]) { break }
     if content[at] is :start(_) and anchors.has(at) { return at }
+  }
+
+  none
+}
+
+// Failing those, the first heading in a <section> has that element's anchor, if it's its child. The
+// heading above has already `taken` it if the <section> began inside that heading.
+fn find_parent_anchor(
+  content: [Token],
+  parents: Parents,
+  anchors: Anchors,
+  taken: Str,
+  start: Size,
+) -> Size? {
+  proved require start < content.size and starts_heading(content[start])
+  claim if result is some(at) {
+    anchors.has(at) and is_headed_by(content, parents, at, start)
+  }
+
+  parent = try parents.get(start)
+  if (try anchors.get(parent)) == taken { return none }
+  for at in reverse 0..start {
+    if starts_heading(content[at]) { break }
+    if at == parent and content[at] is :start(tag) and tag.name == "section" and not tag.foreign {
+      return at
+    }
   }
 
   none
