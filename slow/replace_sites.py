@@ -43,6 +43,18 @@ def draw_prose(rng):
     ]
 
 
+def draw_names(rng):
+    """Returns each page's HTML, with 100,000 different names among them and about 60 MiB of text."""
+    parts = draw_vocabulary(rng, 3, 8)
+    drawn = (rng.choices(parts, cum_weights=WEIGHTS, k=rng.randint(2, 4)) for _ in range(100_000))
+    vocabulary = [first + "".join(part.title() for part in rest) for first, *rest in drawn]
+
+    def names(count):
+        return " ".join(rng.choices(vocabulary, k=count))
+
+    return [f'<title>{names(1)}</title><h2 id="s">{names(1)}</h2><p>{names(34)}</p>' for _ in range(100_000)]
+
+
 class Server:
     def __init__(self, setting, data):
         self.setting, self.data = setting, data
@@ -92,8 +104,16 @@ def keep_replacing(site, draw):
             pages = draw(rng)
             for removed in range(3):
                 server.upload(pages[: len(pages) - removed], key)
+
+            # Changing every page takes more memory, and so does an upload just after a start.
+            for restarts in [False, False, True, False, True]:
+                if restarts:
+                    server.kill()
+                    server.start()
+                server.upload(draw(rng), key)
         finally:
             server.kill()
 
 
 keep_replacing("10,000 pages of 1,000 words", draw_prose)
+keep_replacing("100,000 pages with nothing but camelCase names", draw_names)
