@@ -110,9 +110,9 @@ None.
 - That command is inside just the folders that it has walked through. So it follows a link to a
   folder above the one where it began, and uploads a folder once for each link to it.
 - A build that needs over 3 GiB of memory, or more than the server has left, gets 413
-  `index_too_large`, or 507 if other work holds most of the server's. The last build stays.
-  Parts and scores count toward that. A start has no such limit, so saved pages that need more are
-  still served.
+  `index_too_large`, or 507 if other work holds most of the server's. One that leaves too little to
+  save the pages gets 507 `full`. The last build stays. Parts and scores count toward that. A start
+  has no such limit, so saved pages that need more are still served.
 - Uploads that overlap are built one at a time. A superseded one is read and built like any other
   before it gets its 409, so a bad form, an ended key or too large an index gets its own refusal.
 - An upload whose save is in doubt, as after a disk's error, supersedes the earlier ones as if it had

@@ -23,7 +23,7 @@ WEIGHTS = list(itertools.accumulate(1 / rank for rank in range(10, 30_010)))
 
 def setting_for(site):
     readme = (TOP / "README.md").read_text(encoding="utf-8")
-    return f"{2 * float(re.search(site + r'.*?([0-9.]+) GB', readme)[1]) * 1024:.0f}M"
+    return re.search(f"For {site}, set `STET_MEMORY=(.+?)`", readme)[1]
 
 
 def draw_vocabulary(rng, shortest, longest):
