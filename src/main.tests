@@ -494,6 +494,26 @@ test "a result doesn't link to a picture, a part of one or a hidden input" {
   with_server(() => { expect places_found(page, "setup") == [("setup", "Setup")] })
 }
 
+test "a result doesn't link into a picture that's in a paragraph and holds HTML" {
+  with_server(() => {
+    box = "<foreignObject><div>Box</div></foreignObject>"
+    picture = `<svg>` + box + `<defs><clipPath id="clip0"></clipPath></defs></svg>`
+    page = `<h1 id="intro">Intro</h1><p>` + picture + "</p><h2>Install</h2>"
+    expect places_found(page, "install") == [("intro", "Intro")]
+  })
+}
+
+test "a menu isn't indexed, even if it has a picture that holds HTML" {
+  page = each(
+    `<p role="navigation"><svg><foreignObject><div>Box</div></foreignObject></svg> menu</p>After`,
+    `<ul><li role="navigation"><svg><foreignObject><li>Box</li></foreignObject></svg> menu</li></ul>After`,
+  )
+  with_server(() => {
+    expect places_found(page, "menu").is_empty() and places_found(page, "box").is_empty()
+    expect places_found(page, "after") == [("", "")]
+  })
+}
+
 test "an id in a picture still counts as used" {
   with_server(() => {
     page = """
