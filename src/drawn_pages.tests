@@ -147,10 +147,19 @@ fn draw_shapes(edit rng: random.Rng) -> List<Shape> {
 }
 
 fn draw_picture(edit rng: random.Rng, around: [Kind]) -> Picture {
+  // Nothing in a picture ends what's around it, apart from an end tag in a script's or frame's
+  // text. Headings stay out of headings, since this model doesn't say where the outer one's text
+  // ends.
+  limits = around.map(it => if it.is_heading() or it.contents is :unseen | :framed {
+    it
+  } else {
+    Kind.span
+  })
+
   Picture {
     id: draw_id(edit rng),
     shapes_before: draw_shapes(edit rng),
-    children: draw_nodes(edit rng, around + [Kind.span]),
+    children: draw_nodes(edit rng, limits + [Kind.span]),
     shapes_after: draw_shapes(edit rng),
   }
 }

@@ -64,6 +64,22 @@ test "any tags come out properly nested, with all of the text" (drawn: List<Piec
   expect open.is_empty() and written(source).count("x") == drawn.count(it => it is :text)
 }
 
+type Html = p | div | span | h2 | ul | li | dd | dt | button | nav
+type Few<T> = List<T> where it.size <= 4
+
+fn start_tags(names: [Html]) -> Text { names.map(it => "<{it.name}>").join("") }
+
+test "HTML inside a picture or a formula is nested as if it were alone, and ends nothing around it" (
+  around: Few<Html>,
+  inside: Few<Html>,
+  stray: Html,
+) {
+  (root, holder) = each(("svg", "foreignobject"), ("svg", "desc"), ("svg", "title"), ("math", "mi"))
+  source = "{start_tags(around)}<{root}><{holder}>HELD</{holder}></{root}>after"
+  held = "</{stray.name}>{written(start_tags(inside))}"
+  expect written(source.replace("HELD", held)) == written(source).replace("HELD", written(held))
+}
+
 // If each end tag searched the open elements, this would take billions of steps.
 test "a page of end tags that close nothing takes no longer than its size warrants" {
   source = "<b>" + "<div>".repeat(50_000) + each("</b>", "</ul>").repeat(50_000)
