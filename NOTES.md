@@ -40,6 +40,9 @@ None.
   block, list item, cell, link, heading or button. An end tag is ignored if nothing is open for it,
   or if a browser wouldn't let it close what's in the way. Nothing is moved, as a browser moves stray
   text out of a table.
+- HTML that a picture or a formula holds, as in a `<foreignObject>`, ends nothing around it,
+  except by a table's tags or the end tag of an `<object>`, a template or a `<noscript>`. That lasts
+  until the page has an end tag for the picture or that part of it, even one that's ignored.
 - Broken HTML is read by those rules alone, even where a browser differs. A menu that's left open
   between a table's rows, or in an `<option>`, hides the rest of that table or list. `</form>` ends
   what's open inside it, and an `<svg>` that's left open can cost a later `<a name>` its anchor.

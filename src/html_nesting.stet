@@ -23,7 +23,7 @@ pub fn nested(source: Str) -> Markup {
 }
 
 // How hard an element is to close by any tag but its own end tag, from the easiest.
-type Firmness = inline | loose | block | list | cell | grid | inert
+type Firmness = inline | loose | block | list | holder | cell | grid | inert
 
 table firmness_of(name: Str) -> Firmness {
   "p" or "div" or "address" => :loose
@@ -42,7 +42,7 @@ table firmness_of(name: Str) -> Firmness {
 table reach_of(name: Str, firmness: Firmness) -> Firmness {
   "p"  | _                         => :inline
   "li" | _                         => :block
-  _    | :inline                   => :inline
+  _    | :inline or :holder        => :inline
   _    | :loose or :block or :list => :list
   _    | :cell or :grid            => :cell
   _    | :inert                    => :inert
@@ -52,12 +52,15 @@ pub fn is_heading(name: Str) -> Bool { name is "h1" | "h2" | "h3" | "h4" | "h5" 
 
 pub fn is_link(tag: Tag) -> Bool { tag.name == "a" and not tag.foreign }
 
+// A part of a picture or a formula that may have HTML inside it, such as <foreignObject>.
+pub fn is_holder(tag: Tag) -> Bool { tag.foreign and html.is_integration_tag(tag.name) }
+
 // Any heading's end tag closes any heading.
 fn family_of(name: Str) -> Str {
   if is_heading(name) { "h1" } else { name }
 }
 
-data OpenElement { name: Text, firmness: Firmness, start: Size }
+data OpenElement { name: Text, firmness: Firmness, is_foreign: Bool, start: Size }
 
 // `by_firmness` and `by_family` hold positions in `open`, so that no tag has to search it. Few tags
 // need `by_family`, so it only covers the first `filed` elements until one does.
@@ -80,10 +83,11 @@ fn Nesting.start(edit self, take tag: Tag) {
   if is_heading(tag.name) and @open.last() is some(parent) { @parents[@tokens.size] = parent.start }
 
   opens = not html.is_void(tag.name) and not is_whole_page(tag.name)
-  is_empty = tag.is_self_closing and (tag.foreign or tag.name is "svg" | "math")
+  is_foreign = tag.foreign or tag.name is "svg" | "math"
+  is_empty = tag.is_self_closing and is_foreign
   if opens {
     @by_firmness[Int(firmness)].push(@open.size)
-    @open.push(OpenElement { name: tag.name, firmness, start: @tokens.size })
+    @open.push(OpenElement { name: tag.name, firmness, is_foreign, start: @tokens.size })
   }
 
   @tokens.push(:start(tag))
@@ -99,6 +103,7 @@ fn is_whole_page(name: Str) -> Bool { name is "html" | "head" | "body" }
 
 // A browser ignores a table's parts where there's no table.
 fn Nesting.firmness_here(self, tag: Tag) -> Firmness {
+  if is_holder(tag) { return :holder }
   usual = firmness_of(tag.name)
   is_stray = usual is :cell and tag.name != "object" and @by_firmness[Int(Firmness.grid)].is_empty()
   if tag.foreign or is_stray { :inline } else { usual }
@@ -109,10 +114,10 @@ fn Nesting.make_room_for(edit self, name: Str, firmness: Firmness) {
   match name {
     "li" | "button" => @close_innermost([name], :loose)
     "dd" | "dt" => @close_innermost(["dd", "dt"], :loose)
-    "td" | "th" => @close_innermost(["caption", "td", "th"], :list)
-    "tr" => @close_innermost(["caption", "td", "th", "tr"], :list)
+    "td" | "th" => @close_innermost(["caption", "td", "th"], :holder)
+    "tr" => @close_innermost(["caption", "td", "th", "tr"], :holder)
     "tbody" | "tfoot" | "thead" => {
-      @close_innermost(["caption", "td", "th", "tr", "tbody", "tfoot", "thead"], :list)
+      @close_innermost(["caption", "td", "th", "tr", "tbody", "tfoot", "thead"], :holder)
     }
     else => {}
   }
@@ -145,14 +150,26 @@ fn Nesting.end(edit self, take name: Text) {
     return
   }
 
+  found = @find_open(name)
+  if found is some(position) and @open[position].is_foreign { @release_holders(position) }
+
   reach = reach_of(name, firmness_of(name))
-  if @find_open(name) is some(position) and position >= (@innermost_past(reach) else 0) {
+  if found is some(position) and position >= (@innermost_past(reach) else 0) {
     @close_from(position)
   } else if name is "p" | "br" {
     @tokens.push(:text(" "))  // A browser makes an empty element of these.
   }
 
   if name == "a" or is_whole_page(name) { @tokens.push(:end(name)) }
+}
+
+// Once a page has tried to end a picture or a part of one, the holders in that stop no more tags.
+// Otherwise one that's left open would take the rest of the page.
+fn Nesting.release_holders(edit self, from: Size) {
+  holders = Int(Firmness.holder)
+  while @by_firmness[holders].last() is some(last) and last >= from {
+    _ = @by_firmness[holders].pop()
+  }
 }
 
 // Returns the position of the innermost element that this end tag could be for.
@@ -175,7 +192,8 @@ fn Nesting.close_from(edit self, position: Size) {
 // Returns the name of the innermost element, which is no longer open.
 fn Nesting.pop(edit self) -> Text {
   closed = @open.pop() else panic("no element is open")
-  _ = @by_firmness[Int(closed.firmness)].pop()
+  firmness = Int(closed.firmness)
+  if @by_firmness[firmness].last() == @open.size { _ = @by_firmness[firmness].pop() }
   if @filed > @open.size {
     _ = @by_family[family_of(closed.name)].pop()
     @filed = @open.size

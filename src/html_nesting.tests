@@ -36,6 +36,12 @@ test written {
   "<div><template></div>a</template>" => "<div><template>a</template></div>"
   "<body><nav></body>a"               => "<body><nav></body>a</nav>"
 
+  // Only a table's tags end a picture from inside its HTML, until the page tries to end it.
+  "<table><td><svg><desc><td>a"       => "<table><td><svg><desc></desc></svg></td><td>a</td></table>"
+  "<table><svg><desc></table>a"       => "<table><svg><desc></desc></svg></table>a"
+  "<nav><svg><desc></nav>a"           => "<nav><svg><desc>a</desc></svg></nav>"
+  "<nav><svg><desc><p></svg></nav>a"  => "<nav><svg><desc><p></p></desc></svg></nav>a"
+
   // A link's tags stay as they are.
   "<p><a>a</p>b</a>"                  => "<p><a>a</p>b</a>"
   "<a><h2>a</a>b</h2>"                => "<a><h2>a</a>b</h2>"

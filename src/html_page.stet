@@ -1,7 +1,7 @@
 // Reads a page's title, headings and text from its HTML.
 import html { Tag, Token }
 import unicode
-import ./html_nesting { Markup, is_heading, is_link }
+import ./html_nesting { Markup, is_heading, is_holder, is_link }
 import ./html_sections {
   Anchors, anchors_of, is_embedded, is_section_at, leads_to, sections_of, starts_heading, tidy,
 }
@@ -174,12 +174,17 @@ fn is_left_out(tag: Tag) -> Bool {
 fn is_navigation(tag: Tag) -> Bool { tag.name == "nav" or tag.get("role") == "navigation" }
 
 // Returns how many of `tokens` belong to the element that they begin with, whose start tag is
-// `tag`. A link that isn't closed ends at the next.
+// `tag`. A link that isn't closed ends at the next, unless that's held in a picture or a formula.
 fn element_size(tokens: [Token], tag: Tag) -> Int {
   if html.is_void(tag.name) { return 1 }
-  var depth = 0
+  var depth = 0, holder_end = 0
   for at, token in tokens {
-    if at > 0 and is_link(tag) and token is :start(next) and is_link(next) { return at }
+    if at < holder_end { continue }
+    if at > 0 and is_link(tag) and token is :start(next) {
+      if is_link(next) { return at }
+      if is_holder(next) { holder_end = at + element_size(tokens[at..], next) }
+    }
+
     depth += depth_change(token, tag.name)
     if depth == 0 { return at + 1 }
   }

@@ -153,7 +153,7 @@ test "an id on anything else that's hidden is still an anchor" {
 
 // If each picture were searched to its end tag, this would take billions of steps.
 test "a page of pictures that are left open takes no longer than its size warrants" {
-  pictures = each("<svg>", "<svg><b>", "<svg><desc>").repeat(50_000)
+  pictures = each("<svg>", "<svg><b>", "<svg><desc>", "<svg><desc><b></svg>").repeat(50_000)
   expect outline("{pictures}<h2 id=a>Setup") == ["# []", "#a [Setup]"]
 }
 
@@ -232,6 +232,11 @@ test "a link, a heading or a button that's left open ends at the next one" {
     "<button role=navigation>menu<button>Setup</button>",
   )
   expect read_page(source).sections[0].body == "Setup"
+}
+
+test "a link that's a menu doesn't end at a link in its picture" {
+  picture = "<svg><foreignObject><a href=/>Box</a></foreignObject></svg>"
+  expect outline("<a role=navigation>{picture} menu</a>After") == ["# [] After"]
 }
 
 test "a heading or main content that's left open doesn't take what comes after it" {
