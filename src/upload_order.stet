@@ -4,7 +4,11 @@ pub locked type UploadOrder { last_begun: Size, last_saved: Size }
 
 pub locked port Order = UploadOrder { begin, note_saved, is_superseded }
 
-pub fn UploadOrder.new() -> UploadOrder { UploadOrder { last_begun: 0, last_saved: 0 } }
+pub fn UploadOrder.new() -> UploadOrder {
+  claim every number: Size { not result.is_superseded(number) }
+
+  UploadOrder { last_begun: 0, last_saved: 0 }
+}
 
 // Returns the number of an upload that begins now.
 pub fn UploadOrder.begin(edit self) -> Size {

@@ -40,7 +40,7 @@ fn upload(job: SignedIn<Text>, edit out: http.Stream, request: Request) {
   }
 
   // The upload is published under the number that it got before any of its form was read.
-  claim before read_pages(_, _, _, _) { Order.begin returned _ }
+  claim before Order.begin() { not read_pages called and not http.Stream.next_chunk called }
   claim before live.publish(_, number, _) { last Order.begin returned given and number == given }
 
   // The job is only told that all is well, even by an empty reply, once its pages are published.
