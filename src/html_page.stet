@@ -174,18 +174,33 @@ fn is_left_out(tag: Tag) -> Bool {
 fn is_navigation(tag: Tag) -> Bool { tag.name == "nav" or tag.get("role") == "navigation" }
 
 // Returns how many of `tokens` belong to the element that they begin with, whose start tag is
-// `tag`. A link that isn't closed ends at the next, unless that's held in a picture or a formula.
+// `tag`.
 fn element_size(tokens: [Token], tag: Tag) -> Int {
   if html.is_void(tag.name) { return 1 }
+  if is_link(tag) { link_size(tokens) } else { size_to_end_tag(tokens, tag.name) }
+}
+
+fn size_to_end_tag(tokens: [Token], name: Str) -> Int {
+  var depth = 0
+  for at, token in tokens {
+    depth += depth_change(token, name)
+    if depth == 0 { return at + 1 }
+  }
+
+  tokens.size
+}
+
+// A link that isn't closed ends at the next, unless that's held in a picture or a formula.
+fn link_size(tokens: [Token]) -> Int {
   var depth = 0, holder_end = 0
   for at, token in tokens {
     if at < holder_end { continue }
-    if at > 0 and is_link(tag) and token is :start(next) {
+    if at > 0 and token is :start(next) {
       if is_link(next) { return at }
-      if is_holder(next) { holder_end = at + element_size(tokens[at..], next) }
+      if is_holder(next) { holder_end = at + size_to_end_tag(tokens[at..], next.name) }
     }
 
-    depth += depth_change(token, tag.name)
+    depth += depth_change(token, "a")
     if depth == 0 { return at + 1 }
   }
 
