@@ -26,7 +26,10 @@ None.
     are going on.
 14. No search uses a shard whose fetch began more than 60 seconds before that search did. Until
     then, an open page may still find a page that an upload removed.
-15. A failed search, or a caller changing its results, never spoils a later search.
+15. A failed search, or a caller changing its results, never spoils a later search. There are two
+    exceptions. A search that finds two builds drops its kept shards, so if the network then fails,
+    a later search can't use them. And a reply that has a shard's fields but the wrong contents is
+    kept, so searches that use it may reject for up to a minute.
 16. The module stores nothing in my browser beyond the page's life, other than by its own cache.
 17. An upload never replaces the pages of one that began after it.
 18. The command for a folder uploads every page below it, or fails and changes nothing.
@@ -68,17 +71,24 @@ These add to what SPEC.md and README.md say.
   across text, though it still counts as that section's first.
 - A heading with no anchor belongs to the place above it, but still ranks as a heading. The top of a
   page has the anchor "".
+- Only a heading begins a place, and nothing else ends one. So an entry such as Sphinx's `<dt id>`
+  is body text under the heading above, and text after a subsection has closed stays under it. An
+  anchor just after a heading isn't that heading's, and may go to the next.
 - White space around a permalink's sign still parts words. What's never indexed, such as an icon's
   `<title>`, isn't part of a link's text. A permalink that isn't closed ends at the next link, or
   with the heading that its sign is in.
 
 ### Words
 - Blocks, line breaks, navigation, pictures, formulas, players, frames and inputs part words, at
-  both their ends. Markup such as `<b>` doesn't.
+  both their ends. Markup such as `<b>`, `<span>`, `<q>`, `<label>` and ruby doesn't. So a reading
+  joins its word, and so does a listing's line number: "import" doesn't find `<span>1</span>import`.
+  A zero-width space or a word joiner splits a word.
 - A word in a page is its first 128 letters, like one that's typed, so a longer prefix finds it.
-- Accents matter, so "resume" doesn't find "résumé".
+- Accents matter, so "resume" doesn't find "résumé". Letters are only lowered, one at a time, so
+  "STRASSE" doesn't find "Straße", "ışık" doesn't find "Işık", and plain letters don't find a
+  ligature such as "ﬁ" or full-width ones.
 - Text without spaces, such as Chinese, isn't divided into words, so it's found only from the start
-  of a run.
+  of a run, and a word of two characters finds nothing.
 - Words are divided into parts after NFC. A mark that's left is neither a capital nor a small letter,
   so no part begins just after one. Nor is a title-case letter such as ǅ a capital.
 - The module knows the letters of its browser's version of Unicode, and the server those of Unicode
@@ -105,15 +115,17 @@ These add to what SPEC.md and README.md say.
 - A search's first look is one of its three rounds, even if every shard was kept. A later round
   drops that search's kept shards, even if it then fails, but shares a fetch that's under way.
 - A search doesn't try a failed fetch again, though its other shards are kept. It has no time limit
-  of its own.
+  of its own, so one stalled fetch holds up each search for that shard that begins in the next minute.
+- README.md's search box doesn't percent-encode an anchor, so it loses a space that ends one.
 
 ### Uploads and builds
 - A path starts with one `/`, has at most 1,024 bytes, and has no `#`, `\` or ASCII control character.
-  A bad or repeated path, a file that isn't UTF-8, or a field that isn't a file gets 400 for the whole
-  upload, with its name in `field`. A form with no parts removes every page.
+  A bad or repeated path, a field that isn't a file, or a file that isn't UTF-8, whatever it declares,
+  gets 400 for the whole upload, with its name in `field`. A form with no parts removes every page.
 - A build that needs over 3 GiB of memory, or more than the server has left, gets 413
   `index_too_large`, or 507 if other work holds most of the server's. One that leaves too little to
-  save the pages gets 507 `full`. A start has no such limit, so saved pages that need more are still
+  save the pages gets 507 `full`. A site within the quota for text can need that much, as 20,000
+  generated Chinese pages did. A start has no such limit, so saved pages that need more are still
   served.
 - Uploads that overlap are built one at a time. A superseded one is read and built like any other
   before it gets its 409, so a bad form, an ended key or too large an index gets its own refusal.
@@ -126,6 +138,8 @@ These add to what SPEC.md and README.md say.
   the same one, which would leave the earlier site's build in service until the next start.
 - A page keeps the anchors and headings that it was saved with until it's uploaded again, even if a
   newer server would read its HTML differently.
+- If a data file is cut short, the server may refuse to start, or log the loss and serve an earlier
+  build.
 
 ### The command for a folder
 - A page is anything but a folder whose name ends in `.html`. The command fails if one isn't a plain
