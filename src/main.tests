@@ -7,7 +7,7 @@ import tasks
 import server/scenarios {
   Reply, TestClient, anonymous, as_user, kill, power_loss, set_disk_fault, start, wait,
 }
-import ./shard { Shard }
+import ./shard { ListedPlace, Shard }
 import ./words
 
 with scenarios
@@ -44,33 +44,54 @@ fn form_of(pages: [(Str, Str)]) -> multipart.EncodedForm {
   multipart.encode(pages.map(((path, html)) => multipart.Part.file(path, "page.html", "", html)))
 }
 
+fn send_form(by: TestClient, content_type: Str, body: [u8]) -> Reply {
+  by.with_header("content-type", content_type).call_with_bytes("PUT", "/pages", body)
+}
+
 fn upload(by: TestClient, pages: [(Str, Str)]) -> Reply {
   form = form_of(pages)
-  by.with_header("content-type", form.content_type).call_with_bytes("PUT", "/pages", form.body)
+  send_form(by, form.content_type, form.body)
 }
+
+// The form stops partway through its last boundary.
+fn upload_cut_short(by: TestClient, pages: [(Str, Str)]) -> Reply {
+  form = form_of(pages)
+  send_form(by, form.content_type, form.body[..form.body.size - 10])
+}
+
+// Makes `html` the site's only page, whose path is /p.
+fn upload_page(job: TestClient, html: Str) { expect upload(job, [("/p", html)]).status() == 200 }
 
 fn page_count() -> Int { anonymous().get("/build").int_at("pages") }
 
-// Does what a browser does, and returns the links that `typed` finds, best first.
-fn find(typed: Str) -> List<Text> {
-  key = words.text_of(typed.char_list()[..3])
-  links_in(anonymous().get("/shards/{key.percent_encode()}"), typed)
+// Fetches the shard that a browser would, whose key is the term's first three letters.
+fn shard_for(term: Str) -> Shard {
+  key = words.text_of(term.char_list()[..3])
+  json.decode<Shard>(anonymous().get("/shards/{key.percent_encode()}").body)
 }
 
-fn links_in(reply: Reply, typed: Str) -> List<Text> {
-  listing = json.decode<Shard>(reply.body)
-  found = listing.terms.get(typed) else return []
-  found.map(number => {
-    place = listing.places[number]
-    "{listing.pages[place.page].path}#{place.anchor}"
-  })
+fn places_in(listing: Shard, term: Str) -> List<ListedPlace> {
+  found = listing.terms.get(term) else return []
+  found.map(number => copy listing.places[number])
 }
+
+fn links_in(listing: Shard, term: Str) -> List<Text> {
+  places_in(listing, term).map(place => "{listing.pages[place.page].path}#{place.anchor}")
+}
+
+// Returns the links that `term` finds, best first.
+fn find(term: Str) -> List<Text> { links_in(shard_for(term), term) }
 
 // Returns the links that `term` finds, each with its score.
 fn scored(term: Str) -> List<Text> {
-  reply = anonymous().get("/shards/{term[..3]}")
-  links = links_in(reply, term)
-  List.filled_by(links.size, at => "{links[at]} {reply.int_at("scores.{term}.{at}")}")
+  listing = shard_for(term)
+  links = links_in(listing, term)
+  List.filled_by(links.size, at => "{links[at]} {listing.scores[term][at]}")
+}
+
+// Returns the anchor and heading of each place that `term` finds, best first.
+fn places_found(term: Str) -> List<(Text, Text)> {
+  places_in(shard_for(term), term).map(place => (copy place.anchor, copy place.heading))
 }
 
 test "a new server has no pages" {
@@ -280,8 +301,8 @@ test "a form that curl wrote is read" {
   ]
 
   with_server(() => {
-    job = build_job().with_header("content-type", "multipart/form-data; boundary={boundary}")
-    expect job.call_with_bytes("PUT", "/pages", lines.join("\r\n")).status() == 200
+    content_type = "multipart/form-data; boundary={boundary}"
+    expect send_form(build_job(), content_type, lines.join("\r\n")).status() == 200
     expect find("setup") == [`/café/a "b".html#a`]
   })
 }
@@ -295,9 +316,7 @@ test "an upload that's refused or cut short changes nothing" {
     expect refused.status() == 400 and refused.text_at("field") == "d"
     expect job.put("/pages", "[]").status() == 415
 
-    form = form_of([("/b", "two"), ("/c", "three")])
-    sender = job.with_header("content-type", form.content_type)
-    expect sender.call_with_bytes("PUT", "/pages", form.body[..form.body.size - 10]).status() == 400
+    expect upload_cut_short(job, [("/b", "two"), ("/c", "three")]).status() == 400
     expect page_count() == 1
   })
 }
@@ -405,72 +424,77 @@ test "a body is scored by the share of its words that match, each counted once" 
   })
 }
 
-// Uploads `html` as the only page, and returns the anchor and heading of each place that `term`
-// finds, best first.
-fn places_found(html: Str, term: Str) -> List<(Text, Text)> {
-  expect upload(build_job(), [("/p", html)]).status() == 200
-  listing = json.decode<Shard>(anonymous().get("/shards/{term[..3]}").body)
-  found = listing.terms.get(term) else return []
-  found.map(number => (copy listing.places[number].anchor, copy listing.places[number].heading))
-}
-
 test "a result links to the anchor on its heading's permalink" {
   with_server(() => {
+    job = build_job()
     inside = """
       <h2 id="intro">Intro</h2><p>Welcome</p>
       <h2>Setup<a href="#setup" id="setup">#</a></h2><p>Install it</p>
       """
-    expect places_found(inside, "install") == [("setup", "Setup")]
-    expect places_found(inside, "welcome") == [("intro", "Intro")]
+    upload_page(job, inside)
+    expect places_found("install") == [("setup", "Setup")]
+    expect places_found("welcome") == [("intro", "Intro")]
 
     legacy = `<h2>Setup<span><a href="#setup" id="setup">#</a></span><a id="old_setup"></a></h2>`
-    expect places_found(legacy, "setup") == [("setup", "Setup")]
+    upload_page(job, legacy)
+    expect places_found("setup") == [("setup", "Setup")]
 
     before = `<p>Hello</p><a name="setup" href="#setup">§</a><h2>Setup</h2>`
-    expect places_found(before, "setup") == [("setup", "Setup")]
+    upload_page(job, before)
+    expect places_found("setup") == [("setup", "Setup")]
   })
 }
 
 test "a section's first heading links to the section, even if there's text before it" {
   with_server(() => {
+    job = build_job()
     method = `<section id="method.truncate"><a href="src">Source</a><h4>fn truncate</h4></section>`
     api = `<h5 id="examples">Examples</h5>` + method
-    expect places_found(api, "truncate") == [("method.truncate", "fn truncate")]
-    expect places_found(api, "source") == [("examples", "Examples")]
+    upload_page(job, api)
+    expect places_found("truncate") == [("method.truncate", "fn truncate")]
+    expect places_found("source") == [("examples", "Examples")]
 
     others = """
       <section id="s">Source<h3>Beta</h3><h3>Gamma</h3></section>
       <div id="d">Source<h3>Delta</h3></div>
       """
-    for term in ["beta", "gamma", "delta"] { expect places_found(others, term) == [("s", "Beta")] }
+    upload_page(job, others)
+    for term in ["beta", "gamma", "delta"] { expect places_found(term) == [("s", "Beta")] }
   })
 }
 
 test "a section's id is its heading's last choice, and isn't one if the page used it earlier" {
   with_server(() => {
+    job = build_job()
     nearer = `<section id="s">Source<a id="t"></a><h3>Beta</h3></section>`
-    expect places_found(nearer, "beta") == [("t", "Beta")]
+    upload_page(job, nearer)
+    expect places_found("beta") == [("t", "Beta")]
 
     used = `<h2 id="s">Alpha</h2><section id="s">Source<h3>Beta</h3></section>`
-    expect places_found(used, "beta") == [("s", "Alpha")]
+    upload_page(job, used)
+    expect places_found("beta") == [("s", "Alpha")]
   })
 }
 
 test "a result doesn't link to an id that its page used earlier" {
   with_server(() => {
+    job = build_job()
     outside = """
       <div id="search">Find</div>
       <main><h2 id="intro">Intro</h2><h2 id="search">Search</h2></main>
       """
-    expect places_found(outside, "search") == [("intro", "Intro")]
-    expect places_found(outside, "find").is_empty()
+    upload_page(job, outside)
+    expect places_found("search") == [("intro", "Intro")]
+    expect places_found("find").is_empty()
 
     menu = `<nav><a id="setup" href="/">Home</a></nav><h2 id="setup">Setup<a id="other"></a></h2>`
-    expect places_found(menu, "setup") == [("other", "Setup")]
+    upload_page(job, menu)
+    expect places_found("setup") == [("other", "Setup")]
 
     unused =
       `<template><p id="setup">Hi</p></template><h2 id="setup">Setup</h2><nav id="setup"></nav>`
-    expect places_found(unused, "setup") == [("setup", "Setup")]
+    upload_page(job, unused)
+    expect places_found("setup") == [("setup", "Setup")]
   })
 }
 
@@ -480,7 +504,8 @@ test "a result doesn't link to a name that a later element has as its id" {
       <h2 id="intro">Intro</h2><h2><a name="search"></a>Search</h2>
       <footer><input id="search"></footer>
       """
-    expect places_found(page, "search") == [("intro", "Intro")]
+    upload_page(build_job(), page)
+    expect places_found("search") == [("intro", "Intro")]
   })
 }
 
@@ -491,7 +516,10 @@ test "a result doesn't link to a picture, a part of one or a hidden input" {
     `<p>Hello</p><a id="setup"></a><input type="HIDDEN" id="token"><h2>Setup</h2>`,
     `<p>Hello</p><input type="checkbox" id="setup"><h2>Setup</h2>`,
   )
-  with_server(() => { expect places_found(page, "setup") == [("setup", "Setup")] })
+  with_server(() => {
+    upload_page(build_job(), page)
+    expect places_found("setup") == [("setup", "Setup")]
+  })
 }
 
 test "a result doesn't link into a picture that's in a paragraph and holds HTML" {
@@ -499,7 +527,8 @@ test "a result doesn't link into a picture that's in a paragraph and holds HTML"
     box = "<foreignObject><div>Box</div></foreignObject>"
     picture = `<svg>` + box + `<defs><clipPath id="clip0"></clipPath></defs></svg>`
     page = `<h1 id="intro">Intro</h1><p>` + picture + "</p><h2>Install</h2>"
-    expect places_found(page, "install") == [("intro", "Intro")]
+    upload_page(build_job(), page)
+    expect places_found("install") == [("intro", "Intro")]
   })
 }
 
@@ -509,8 +538,9 @@ test "a menu isn't indexed, even if it has a picture that holds HTML" {
     `<ul><li role="navigation"><svg><foreignObject><li>Box</li></foreignObject></svg> menu</li></ul>After`,
   )
   with_server(() => {
-    expect places_found(page, "menu").is_empty() and places_found(page, "box").is_empty()
-    expect places_found(page, "after") == [("", "")]
+    upload_page(build_job(), page)
+    expect places_found("menu").is_empty() and places_found("box").is_empty()
+    expect places_found("after") == [("", "")]
   })
 }
 
@@ -520,18 +550,23 @@ test "an id in a picture still counts as used" {
       <h2 id="intro">Intro</h2><p>Hello</p>
       <svg><symbol id="setup"></symbol></svg><h2 id="setup">Setup</h2>
       """
-    expect places_found(page, "setup") == [("intro", "Intro")]
+    upload_page(build_job(), page)
+    expect places_found("setup") == [("intro", "Intro")]
   })
 }
 
 test "a result shows its heading without a permalink's sign, but with any other link's text" {
   with_server(() => {
+    job = build_job()
     signs = """
       <h2 id="a">Setup<a href="#a">&#xF0C1;</a></h2>
       <h2 id="b">Setup <a href="#b"><span>#</span></a></h2>
       """
-    expect places_found(signs, "setup") == [("a", "Setup"), ("b", "Setup")]
-    expect places_found(`<h2 id="c"><a href="#c">Using C#</a></h2>`, "using") == [("c", "Using C#")]
+    upload_page(job, signs)
+    expect places_found("setup") == [("a", "Setup"), ("b", "Setup")]
+
+    upload_page(job, `<h2 id="c"><a href="#c">Using C#</a></h2>`)
+    expect places_found("using") == [("c", "Using C#")]
   })
 }
 
@@ -645,7 +680,7 @@ test "after any uploads and restarts, every shard has the last site's results an
       }
 
       for key in ["and", "ant", "aña"] {
-        listing = json.decode<Shard>(anonymous().get("/shards/{key.percent_encode()}").body)
+        listing = shard_for(key)
         expected = expected_results(model, key)
         expect listing.build == build_id and listing.key == key
         expect listing.scores.keys() == listing.terms.keys()
@@ -715,11 +750,11 @@ fn upload_edition(job: TestClient, name: Str) -> Reply {
 
 // Returns the edition that a shard is wholly from, and the build that it names.
 fn fetch_edition(term: Str) -> (Text, Text) {
-  reply = anonymous().get("/shards/{term[..3]}")
-  links = links_in(reply, term)
+  listing = shard_for(term)
+  links = links_in(listing, term)
   name = links[0].trim_prefix("/both#")
-  expect links == ["/both#{name}", "/{name}#"] and reply.int_at("pages.size") == 2
-  (copy name, reply.text_at("build"))
+  expect links == ["/both#{name}", "/{name}#"] and listing.pages.size == 2
+  (copy name, listing.build)
 }
 
 test "while two uploads race, each shard that readers get is wholly from one build" {
@@ -768,11 +803,9 @@ fn take_step(job: TestClient, step: Step) -> Text {
   }
 }
 
-type Steps = List<Step> where it.size <= 3
-
 // So once an upload is acknowledged, or anyone has seen its build, nobody gets an earlier one.
 test "callers that overlap see one site, which each upload replaces at one moment" (
-  callers: [Steps; 3],
+  callers: [Few<Step>; 3],
 ) {
   with_server(() => {
     job = build_job()
@@ -865,11 +898,7 @@ fn SlowUpload.send(self, job: TestClient, over: Duration) -> Reply {
   match @form {
     :whole(edition) => upload_edition(sender, edition.name)
     :with_bad_path => upload_alphas(sender, ["/a", "/a#b"])
-    :cut_short => {
-      form = form_of([("/a", "alpha")])
-      sender.with_header("content-type", form.content_type)
-        .call_with_bytes("PUT", "/pages", form.body[..form.body.size - 10])
-    }
+    :cut_short => upload_cut_short(sender, [("/a", "alpha")])
   }
 }
 
