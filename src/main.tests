@@ -2,96 +2,21 @@
 import concurrency_check
 import gzip
 import json
-import multipart
 import tasks
 import server/scenarios {
   Reply, TestClient, anonymous, as_user, kill, power_loss, set_disk_fault, start, wait,
 }
-import ./shard { ListedPlace, Shard }
-import ./words
+import ./shard { Shard }
+import ./scenes/helpers {
+  Few, add_admin, admin, admin_names, build_job, create_key, fetch_edition, find, holder_of, log_in,
+  page_count, places_found, scored, send_form, shard_for, upload, upload_alphas, upload_cut_short,
+  upload_edition, upload_page,
+}
 
 with scenarios
 
-fn with_server(scene: fn()) {
+pub fn with_server(scene: fn()) {
   scenarios.run(main, settings: ["ADMIN_NAME=ann", "ADMIN_PASSWORD=a long password"], scene)
-}
-
-fn log_in(password: Str, name: Str = "ann") -> Reply {
-  anonymous().post("/login", json.object().put("name", name).put("password", password).finish())
-}
-
-fn admin(name: Str = "ann") -> TestClient {
-  as_user(name).with_login(log_in("a long password", name))
-}
-
-fn add_admin(name: Str) -> TestClient {
-  start(["ADMIN_NAME={name}"])
-  admin(name)
-}
-
-fn create_key(by: TestClient) -> Reply {
-  by.post("/keys", `{"label":"CI","password":"a long password"}`)
-}
-
-fn holder_of(key: Reply) -> TestClient {
-  as_user("job").with_header("authorization", "Bearer {key.text_at("key")}")
-}
-
-fn build_job() -> TestClient { holder_of(create_key(admin())) }
-
-// `pages` holds each page's path and HTML.
-fn form_of(pages: [(Str, Str)]) -> multipart.EncodedForm {
-  multipart.encode(pages.map(((path, html)) => multipart.Part.file(path, "page.html", "", html)))
-}
-
-fn send_form(by: TestClient, content_type: Str, body: [u8]) -> Reply {
-  by.with_header("content-type", content_type).call_with_bytes("PUT", "/pages", body)
-}
-
-fn upload(by: TestClient, pages: [(Str, Str)]) -> Reply {
-  form = form_of(pages)
-  send_form(by, form.content_type, form.body)
-}
-
-// The form stops partway through its last boundary.
-fn upload_cut_short(by: TestClient, pages: [(Str, Str)]) -> Reply {
-  form = form_of(pages)
-  send_form(by, form.content_type, form.body[..form.body.size - 10])
-}
-
-// Makes `html` the site's only page, whose path is /p.
-fn upload_page(job: TestClient, html: Str) { expect upload(job, [("/p", html)]).status() == 200 }
-
-fn page_count() -> Int { anonymous().get("/build").int_at("pages") }
-
-// Fetches the shard that a browser would, whose key is the term's first three letters.
-fn shard_for(term: Str) -> Shard {
-  key = words.text_of(term.char_list()[..3])
-  json.decode<Shard>(anonymous().get("/shards/{key.percent_encode()}").body)
-}
-
-fn places_in(listing: Shard, term: Str) -> List<ListedPlace> {
-  found = listing.terms.get(term) else return []
-  found.map(number => copy listing.places[number])
-}
-
-fn links_in(listing: Shard, term: Str) -> List<Text> {
-  places_in(listing, term).map(place => "{listing.pages[place.page].path}#{place.anchor}")
-}
-
-// Returns the links that `term` finds, best first.
-fn find(term: Str) -> List<Text> { links_in(shard_for(term), term) }
-
-// Returns the links that `term` finds, each with its score.
-fn scored(term: Str) -> List<Text> {
-  listing = shard_for(term)
-  links = links_in(listing, term)
-  List.filled_by(links.size, at => "{links[at]} {listing.scores[term][at]}")
-}
-
-// Returns the anchor and heading of each place that `term` finds, best first.
-fn places_found(term: Str) -> List<(Text, Text)> {
-  places_in(shard_for(term), term).map(place => (copy place.anchor, copy place.heading))
 }
 
 test "a new server has no pages" {
@@ -146,11 +71,6 @@ test "logging out ends a session, and a new password ends them all but keeps the
     expect as_user("ann").with_login(log_in("a better password")).get("/keys").int_at("keys.size")
       == 1
   })
-}
-
-fn admin_names(by: TestClient) -> List<Text> {
-  listed = by.get("/admins")
-  List.filled_by(listed.int_at("admins.size"), at => listed.text_at("admins.{at}.name"))
 }
 
 test "admins are listed by name, each with the id that their keys have as creator" {
@@ -596,7 +516,6 @@ table Word | text: Str {
   accented | "añadir"
 }
 
-type Few<T> = List<T> where it.size <= 3
 data ModelSection { heading: Word, body: Few<Word> }
 data ModelPage { title: Word, sections: Few<ModelSection> }
 type ModelSite = [ModelPage?; 3]
@@ -743,20 +662,6 @@ test "a browser gets the smallest copy that it accepts" {
   })
 }
 
-// Each edition has a page that the others lack, so a shard that mixed two would match neither.
-fn upload_edition(job: TestClient, name: Str) -> Reply {
-  upload(job, [("/both", "<h2 id={name}>Guide</h2> setup"), ("/{name}", "guide setup")])
-}
-
-// Returns the edition that a shard is wholly from, and the build that it names.
-fn fetch_edition(term: Str) -> (Text, Text) {
-  listing = shard_for(term)
-  links = links_in(listing, term)
-  name = links[0].trim_prefix("/both#")
-  expect links == ["/both#{name}", "/{name}#"] and listing.pages.size == 2
-  (copy name, listing.build)
-}
-
 test "while two uploads race, each shard that readers get is wholly from one build" {
   with_server(() => {
     job = build_job()
@@ -836,10 +741,6 @@ test "callers that overlap see one site, which each upload replaces at one momen
       call.result == served
     }) is none
   })
-}
-
-fn upload_alphas(job: TestClient, paths: [Str]) -> Reply {
-  upload(job, paths.map(path => (path, "<p>alpha</p>")))
 }
 
 test "an upload that's overtaken by a later one is refused, even if that one changed no page" {
