@@ -7,7 +7,7 @@ import tarfile
 from pathlib import Path
 from urllib.request import ProxyHandler, Request, build_opener
 
-# It has main.tests' `files_site`. That server sent the shard `fil` with this tag.
+# It has the `files_site` of src/scenes/ranking.tests. That server sent the shard `fil` with this tag.
 OLD_DATA = Path(__file__).resolve().parent / "data" / "before_scores.tgz"
 OLD_TAG = 'W/"a3026da3ab99533417dc421f"'
 
