@@ -1,6 +1,6 @@
 // Admins' sessions, passwords and keys.
 import json
-import server/scenarios { anonymous, as_user }
+import server/scenarios { anonymous, as_user, start }
 import /src/main { with_server }
 import ./helpers { add_admin, admin, admin_names, create_key, holder_of, log_in }
 
@@ -18,6 +18,20 @@ test "an admin creates, lists and revokes a key, whose text is shown only once" 
     expect ann.delete("/keys/{key.text_at("id")}").status() == 204
     expect ann.delete("/keys/{key.text_at("id")}").status() == 404
     expect ann.get("/keys").int_at("keys.size") == 0
+  })
+}
+
+test "a site has at most 100 live keys" {
+  with_server(() => {
+    ann = admin()
+    keys = List.filled_by(100, _ => create_key(ann))
+    expect keys.all(key => key.status() == 201)
+
+    refused = create_key(ann)
+    expect refused.status() == 409 and refused.text_at("error") == "too_many_keys"
+
+    expect ann.delete("/keys/{keys[0].text_at("id")}").status() == 204
+    expect create_key(ann).status() == 201
   })
 }
 
@@ -53,6 +67,14 @@ test "logging out ends a session, and a new password ends them all but keeps the
     expect log_in("a long password").status() == 401
     expect as_user("ann").with_login(log_in("a better password")).get("/keys").int_at("keys.size")
       == 1
+  })
+}
+
+test "a new ADMIN_PASSWORD doesn't change an existing admin's" {
+  with_server(() => {
+    start(["ADMIN_PASSWORD=another long password"])
+    expect log_in("another long password").status() == 401
+    expect log_in("a long password").status() == 200
   })
 }
 

@@ -1,7 +1,7 @@
 // What's indexed of a page's HTML, and which anchor and heading a result has.
 import server/scenarios
 import /src/main { with_server }
-import ./helpers { build_job, places_found, upload_page }
+import ./helpers { build_job, find, places_found, scored, upload_page }
 
 with scenarios
 
@@ -122,6 +122,16 @@ test "a menu isn't indexed, even if it has a picture that holds HTML" {
     upload_page(build_job(), page)
     expect places_found("menu").is_empty() and places_found("box").is_empty()
     expect places_found("after") == [("", "")]
+  })
+}
+
+test "a role counts only if it's exactly main or navigation" {
+  with_server(() => {
+    page = `<div role="Navigation">alpha</div><div role="navigation menu">beta</div>`
+      + `<div role="Main">gamma</div><div role="navigation">delta</div>`
+    upload_page(build_job(), page)
+    for term in ["alpha", "beta", "gamma"] { expect scored(term) == ["/p# 209"] }
+    expect find("delta").is_empty()
   })
 }
 

@@ -1,7 +1,7 @@
 // Which terms find a place, with what score and in what order.
 import server/scenarios { anonymous, kill, start }
 import /src/main { with_server }
-import ./helpers { build_job, find, scored, upload }
+import ./helpers { build_job, find, scored, upload, upload_alphas, upload_page }
 
 with scenarios
 
@@ -54,6 +54,14 @@ test "a name is found by its parts" {
   })
 }
 
+test "accents matter, and text without spaces is found only from its start" {
+  with_server(() => {
+    upload_page(build_job(), "<p>résumé 搜索文档索引</p>")
+    expect scored("résumé") == ["/p# 209"] and scored("搜索文") == ["/p# 9"]
+    expect find("resume").is_empty() and find("文档索引").is_empty()
+  })
+}
+
 test "a place gets the score of its best heading, and ties go down the page" {
   with_server(() => {
     html = `<h2 id="z">Setup</h2><h2>Setup for the first time</h2><h2 id="y">Setup</h2>`
@@ -64,6 +72,14 @@ test "a place gets the score of its best heading, and ties go down the page" {
       ("/p", `<h2 id="z">Setup</h2><h2 id="y">Setup</h2><h2>Setup</h2>setup`),
     ])
     expect scored("setup") == ["/p#z 599", "/p#y 599"]
+  })
+}
+
+test "pages that tie go by their paths' bytes" {
+  with_server(() => {
+    _ = upload_alphas(build_job(), ["/é", "/a/b", "/a.html", "/B", "/9", "/10"])
+    expect scored("alpha")
+      == ["/10# 209", "/9# 209", "/B# 209", "/a.html# 209", "/a/b# 209", "/é# 209"]
   })
 }
 

@@ -2,7 +2,7 @@
 import gzip
 import server/scenarios { anonymous, kill, start }
 import /src/main { with_server }
-import ./helpers { build_job, upload }
+import ./helpers { build_job, upload, upload_page }
 
 with scenarios
 
@@ -54,5 +54,14 @@ test "a browser gets the smallest copy that it accepts" {
 
     best = browser.with_header("accept-encoding", "gzip, deflate, br, zstd").get("/shards/sec")
     expect best.bytes() == gzipped.bytes() and best.bytes().size < plain.bytes().size
+  })
+}
+
+test "a small shard is sent uncompressed" {
+  with_server(() => {
+    upload_page(build_job(), "<p>alpha</p>")
+    reply = anonymous().with_header("accept-encoding", "gzip").get("/shards/alp")
+    expect reply.status() == 200 and not reply.contains("content-encoding")
+    expect reply.json_at("terms.alpha") == "[0]"
   })
 }

@@ -1,4 +1,5 @@
 // One upload at a time: what it changes, when it's refused, and what faults can do to it.
+import multipart
 import tasks
 import server/scenarios { anonymous, kill, power_loss, set_disk_fault, start, wait }
 import /src/main { with_server }
@@ -69,6 +70,18 @@ test "an upload that's refused or cut short changes nothing" {
 
     expect upload_cut_short(job, [("/b", "two"), ("/c", "three")]).status() == 400
     expect page_count() == 1
+  })
+}
+
+test "a page that isn't UTF-8 stops the whole upload, whatever it declares" {
+  latin1 = concat([`<meta charset="iso-8859-1">caf`, [0xe9]])
+  form = multipart.encode([:file("/a", "a.html", "", "alpha"), :file("/b", "b.html", "", latin1)])
+  with_server(() => {
+    job = build_job()
+    served = upload(job, [("/c", "one")]).body
+    refused = send_form(job, form.content_type, form.body)
+    expect refused.status() == 400 and refused.text_at("error") == "not_utf8"
+    expect refused.text_at("field") == "/b" and anonymous().get("/build").body == served
   })
 }
 
