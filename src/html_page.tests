@@ -136,6 +136,11 @@ test "a picture that's left open takes no anchor from what a browser puts after 
   expect outline(source) == ["# []", "#a [Setup]"]
 }
 
+test "a formula's part holds no HTML in a picture, as in a browser" {
+  expect outline("<svg><mi><b id=a></b><h2>Setup") == ["# []", "#a [Setup]"]
+  expect outline("<svg><desc><b id=a></b><h2>Setup") == ["# [Setup]"]
+}
+
 test "in a picture, only a heading's own id is an anchor, even if the main content is there" {
   inside = "<main><a id=a></a><h2><a name=b></a>One</h2><h2 id=c>Two</h2></main>"
   expect outline("<svg><foreignObject>{inside}</foreignObject></svg>") == ["# [One]", "#c [Two]"]
@@ -162,6 +167,10 @@ test "a title or main content that's no part of the page isn't taken for the pag
   inert = "<{name}><title>Other</title><main><h2 id=a>Other</h2></main></{name}>"
   source = "{inert}<title>Guide</title><h2 id=b>Setup</h2>"
   expect outline(source) == ["# []", "#b [Setup]"] and read_page(source).title == "Guide"
+}
+
+test "a picture's <template> isn't indexed, but is part of the page and uses its ids" {
+  expect outline("<svg><template><g id=a>Other</g></template></svg><h2 id=a>Setup") == ["# [Setup]"]
 }
 
 test "a heading keeps a sign that isn't a permalink" {
@@ -237,6 +246,10 @@ test "a link, a heading or a button that's left open ends at the next one" {
 test "a link that's a menu doesn't end at a link in its picture" {
   picture = "<svg><foreignObject><a href=/>Box</a></foreignObject></svg>"
   expect outline("<a role=navigation>{picture} menu</a>After") == ["# [] After"]
+}
+
+test "a picture that's a menu is left out as far as its end tag" {
+  expect outline("<svg role=navigation><p>menu</p></svg>After") == ["# [] After"]
 }
 
 test "a heading or main content that's left open doesn't take what comes after it" {
@@ -464,4 +477,10 @@ test "a link that isn't closed ends with its heading, or at the next link" {
   expect outline("<h2 id=a>Setup<a href=#a>¶{end}") == ["# []", "#a [Setup] Install"]
   expect outline("<h2 id=a>Setup<a href=#a>¶") == ["# []", "#a [Setup]"]
   expect outline("<a href=#a><h2 id=a>#</h2>Install</a>") == ["# []", "#a [#] Install"]
+}
+
+test "a permalink's text ends at a link in its picture, but not at one that isn't indexed" {
+  held = "<svg><foreignObject><a href=/>Box</a></foreignObject></svg>"
+  expect outline("<a href=#a>¶{held}</a>") == ["# [] Box"]
+  expect outline("<a href=#a><nav><a href=/>menu</a></nav>¶</a>") == ["# []"]
 }
