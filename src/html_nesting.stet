@@ -55,6 +55,11 @@ pub fn is_link(tag: Tag) -> Bool { tag.name == "a" and not tag.foreign }
 // A part of a picture or a formula that may have HTML inside it, such as <foreignObject>.
 pub fn is_holder(tag: Tag) -> Bool { tag.foreign and html.is_integration_tag(tag.name) }
 
+// A formula's holders, such as <mi>, hold no HTML if a browser finds them in an <svg>.
+pub fn is_picture_holder(tag: Tag) -> Bool {
+  is_holder(tag) and tag.name is "foreignobject" | "desc" | "title"
+}
+
 // Any heading's end tag closes any heading.
 fn family_of(name: Str) -> Str {
   if is_heading(name) { "h1" } else { name }

@@ -1,7 +1,8 @@
 // Reads a page's title, headings and text from its HTML.
 import html { Tag, Token }
 import unicode
-import ./html_nesting { Markup, is_heading, is_holder, is_link }
+import ./html_elements { element_size, picture_size }
+import ./html_nesting { Markup, is_heading }
 import ./html_sections {
   Anchors, anchors_of, is_embedded, is_section_at, leads_to, sections_of, starts_heading, tidy,
 }
@@ -69,23 +70,6 @@ fn drawn_anchors(tokens: [Token]) -> Anchors {
 
 fn is_hidden_input(tag: Tag) -> Bool {
   tag.name == "input" and tag.get("type") is some(kind) and kind.equals_no_case_ascii("hidden")
-}
-
-// The parts of an <svg> that may have HTML inside them.
-const html_holders: List<Text> = ["foreignobject", "desc", "title"]
-
-// Returns how many of `tokens` belong to the <svg> that they begin with. As in a browser, it ends
-// early at an HTML element that it can't hold.
-fn picture_size(tokens: [Token]) -> Int {
-  var depth = 0, open_holders = 0
-  for at, token in tokens {
-    if at > 0 and open_holders == 0 and token is :start(tag) and not tag.foreign { return at }
-    open_holders += html_holders.sum(name => depth_change(token, name))
-    depth += depth_change(token, "svg")
-    if depth == 0 { return at + 1 }
-  }
-
-  tokens.size
 }
 
 // Blanks what isn't indexed. Each of the other tokens keeps its position.
@@ -172,49 +156,6 @@ fn is_left_out(tag: Tag) -> Bool {
 }
 
 fn is_navigation(tag: Tag) -> Bool { tag.name == "nav" or tag.get("role") == "navigation" }
-
-// Returns how many of `tokens` belong to the element that they begin with, whose start tag is
-// `tag`.
-fn element_size(tokens: [Token], tag: Tag) -> Int {
-  if html.is_void(tag.name) { return 1 }
-  if is_link(tag) { link_size(tokens) } else { size_to_end_tag(tokens, tag.name) }
-}
-
-fn size_to_end_tag(tokens: [Token], name: Str) -> Int {
-  var depth = 0
-  for at, token in tokens {
-    depth += depth_change(token, name)
-    if depth == 0 { return at + 1 }
-  }
-
-  tokens.size
-}
-
-// A link that isn't closed ends at the next, unless that's held in a picture or a formula.
-fn link_size(tokens: [Token]) -> Int {
-  var depth = 0, holder_end = 0
-  for at, token in tokens {
-    if at < holder_end { continue }
-    if at > 0 and token is :start(next) {
-      if is_link(next) { return at }
-      if is_holder(next) { holder_end = at + size_to_end_tag(tokens[at..], next.name) }
-    }
-
-    depth += depth_change(token, "a")
-    if depth == 0 { return at + 1 }
-  }
-
-  tokens.size
-}
-
-// Returns 1 if `token` opens an element with this name, and -1 if it closes one.
-fn depth_change(token: Token, name: Str) -> Int {
-  match token {
-    :start(tag) if tag.name == name => 1
-    :end(closed) if closed == name => -1
-    else => 0
-  }
-}
 
 // Site generators put a link such as <a href="#setup">¶</a> in each heading. If `tokens` begin with
 // one, whose start tag is `link`, returns the position of the text that has its sign.
