@@ -22,8 +22,10 @@ pub fn nested(source: Str) -> Markup {
   Markup { tokens: take nesting.tokens, parents: take nesting.parents }
 }
 
-// How hard an element is to close by any tag but its own end tag, from the easiest.
-type Firmness = inline | loose | block | list | holder | cell | grid | inert
+// How hard an element is to close by any tag but its own end tag, from the easiest. Only a
+// barrier's end tag closes a barrier. An <iframe> needn't be one, though html_kinds counts it as
+// inert with them, because the tokenizer gives all that's inside it as text.
+type Firmness = inline | loose | block | list | holder | cell | grid | barrier
 
 table firmness_of(name: Str) -> Firmness {
   "p" or "div" or "address" => :loose
@@ -34,7 +36,7 @@ table firmness_of(name: Str) -> Firmness {
   "ol" or "ul"              => :list
   "caption" or "object" or "tbody" or "td" or "tfoot" or "th" or "thead" or "tr" => :cell
   "table"                   => :grid
-  "noscript" or "template"  => :inert
+  "noscript" or "template"  => :barrier
   _                         => :inline
 }
 
@@ -45,7 +47,7 @@ table reach_of(name: Str, firmness: Firmness) -> Firmness {
   _    | :inline or :holder        => :inline
   _    | :loose or :block or :list => :list
   _    | :cell or :grid            => :cell
-  _    | :inert                    => :inert
+  _    | :barrier                  => :barrier
 }
 
 pub fn is_heading(name: Str) -> Bool { name is "h1" | "h2" | "h3" | "h4" | "h5" | "h6" }

@@ -2,6 +2,7 @@
 import html { Tag, Token }
 import unicode
 import ./html_elements { element_size, picture_size }
+import ./html_kinds { is_inert, is_left_out, is_main, is_navigation }
 import ./html_nesting { Markup, is_heading }
 import ./html_sections {
   Anchors, anchors_of, is_embedded, is_section_at, leads_to, sections_of, starts_heading, tidy,
@@ -113,11 +114,6 @@ fn blank(edit tokens: [Token]) {
   for edit token in tokens { token = :comment("") }
 }
 
-// Returns whether what's inside this element is no part of the page.
-fn is_inert(tag: Tag) -> Bool {
-  tag.name is "template" | "noscript" | "iframe" and not tag.foreign
-}
-
 fn title_of(tokens: [Token]) -> Text {
   for at, token in tokens {
     if token is :start(tag) and tag.name == "title" and not tag.foreign {
@@ -146,16 +142,6 @@ fn main_contents(tokens: [Token]) -> List<(Int, Int)> {
 
   if parts.is_empty() { [(0, tokens.size)] } else { parts }
 }
-
-fn is_main(tag: Tag) -> Bool { tag.name == "main" or tag.get("role") == "main" }
-
-fn is_left_out(tag: Tag) -> Bool {
-  tag.name is "script" | "style" | "template" | "title" | "noscript"
-    or tag.name is "iframe" | "noframes" | "noembed"
-    or is_navigation(tag)
-}
-
-fn is_navigation(tag: Tag) -> Bool { tag.name == "nav" or tag.get("role") == "navigation" }
 
 // Site generators put a link such as <a href="#setup">¶</a> in each heading. If `tokens` begin with
 // one, whose start tag is `link`, returns the position of the text that has its sign.
