@@ -245,8 +245,8 @@ fn ids_in(nodes: [Node]) -> List<Id> {
 data Anchors { ids: List<Id>, used: Set<Id> = Set(), is_in_picture: Bool = false }
 
 // Uses the id of an element that isn't a heading, and returns what a reader meets of it.
-fn Anchors.pass(edit self, id: Id?, is_drawn: Bool) -> List<Sight> {
-  if id is some(it) and @used.add(it) and is_drawn and not @is_in_picture {
+fn Anchors.pass(edit self, id: Id?, is_visible: Bool) -> List<Sight> {
+  if id is some(it) and @used.add(it) and is_visible and not @is_in_picture {
     [:anchor(it)]
   } else {
     []
@@ -260,13 +260,13 @@ fn sights_of(nodes: [Node], edit anchors: Anchors) -> List<Sight> {
       :letters(it) => sights.push(:letters(it))
       :gap(it) => sights.push(if it.is_text { :punctuation } else { :gap })
       :inset(it, id, letters) => {
-        sights.append(anchors.pass(id, is_drawn: it is not :svg))
+        sights.append(anchors.pass(id, is_visible: it is not :svg))
         sights.append([:gap, :letters(letters), :gap])
       }
-      :input(it, id) => sights.append(anchors.pass(id, is_drawn: not it.is_hidden) + [Sight.gap])
+      :input(it, id) => sights.append(anchors.pass(id, is_visible: not it.is_hidden) + [Sight.gap])
       :picture(it) => sights.append(it.sights(edit anchors))
       :comment => {}
-      :permalink(id) => sights.append(anchors.pass(id, is_drawn: true))
+      :permalink(id) => sights.append(anchors.pass(id, is_visible: true))
       :element(it) => sights.append(it.sights(edit anchors))
     }
   }
@@ -275,12 +275,12 @@ fn sights_of(nodes: [Node], edit anchors: Anchors) -> List<Sight> {
 }
 
 fn Picture.sights(self, edit anchors: Anchors) -> List<Sight> {
-  _ = anchors.pass(@id, is_drawn: false)
-  for shape in @shapes_before { _ = anchors.pass(shape.id, is_drawn: false) }
+  _ = anchors.pass(@id, is_visible: false)
+  for shape in @shapes_before { _ = anchors.pass(shape.id, is_visible: false) }
   was_in_picture = replace(edit anchors.is_in_picture, true)
   inside = sights_of(@children, edit anchors)
   anchors.is_in_picture = was_in_picture
-  for shape in @shapes_after { _ = anchors.pass(shape.id, is_drawn: false) }
+  for shape in @shapes_after { _ = anchors.pass(shape.id, is_visible: false) }
   [Sight.gap] + inside + [Sight.gap]
 }
 

@@ -3,10 +3,9 @@
 import html { Token }
 import unicode
 import ./html_elements { element_size }
-import ./html_kinds { is_inert, is_left_out, is_main, is_navigation }
+import ./html_kinds { is_embedded, is_inert, is_left_out, is_main, is_navigation }
 import ./html_nesting { Markup }
 import ./html_permalinks { find_permalink_sign }
-import ./html_sections { is_embedded }
 
 // Returns the page's markup, with blanks for the tokens that are no part of it.
 pub fn page_markup(source: Str) -> Markup {

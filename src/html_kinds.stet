@@ -1,4 +1,4 @@
-// Says which elements are a page's main content, and which are left out of the index.
+// Says which elements are a page's main content, which are left out, and which are embedded.
 import html { Tag }
 
 // What an element has inside it. `unshown` contents aren't shown as the page's text. `inert` ones
@@ -20,3 +20,9 @@ pub fn is_left_out(tag: Tag) -> Bool { contents_of(tag.name) is not :text or is_
 pub fn is_navigation(tag: Tag) -> Bool { tag.name == "nav" or tag.get("role") == "navigation" }
 
 pub fn is_main(tag: Tag) -> Bool { tag.name == "main" or tag.get("role") == "main" }
+
+// These show something other than the page's text, so the letters on either side aren't one word.
+pub fn is_embedded(name: Str) -> Bool {
+  name is "img" | "svg" | "math" | "video" | "audio" | "iframe" | "embed" | "object"
+    or name is "input" | "meter" | "progress"
+}

@@ -52,6 +52,8 @@ table reach_of(name: Str, firmness: Firmness) -> Firmness {
 
 pub fn is_heading(name: Str) -> Bool { name is "h1" | "h2" | "h3" | "h4" | "h5" | "h6" }
 
+pub fn starts_heading(token: Token) -> Bool { token is :start(tag) and is_heading(tag.name) }
+
 pub fn is_link(tag: Tag) -> Bool { tag.name == "a" and not tag.foreign }
 
 // A part of a picture or a formula that may have HTML inside it, such as <foreignObject>.

@@ -2,78 +2,10 @@
 import html { Token }
 import unicode
 import html/appearance
-import ./html_nesting { Parents, is_heading }
+import ./html_anchors { Anchors }
+import ./html_kinds { is_embedded }
+import ./html_nesting { Parents, is_heading, starts_heading }
 import ./page { Section }
-
-spec fn has_id(token: Token, anchor: Str) -> Bool {
-  token is :start(tag) and tag.get("id") == anchor
-}
-
-spec fn has_name(token: Token, anchor: Str) -> Bool {
-  token is :start(tag) and tag.name == "a" and not tag.foreign and tag.get("name") == anchor
-}
-
-// The HTML standard's rule: a link to `anchor` leads to the first element with that id, or if there
-// is none, to the first <a> with that name.
-pub spec fn leads_to(tokens: [Token], anchor: Str, at: Int) -> Bool {
-  0 <= at < tokens.size
-    and not anchor.is_empty()
-    and if has_id(tokens[at], anchor) {
-      every earlier in 0..at { not has_id(tokens[earlier], anchor) }
-    } else {
-      has_name(tokens[at], anchor)
-        and (every earlier in 0..at { not has_name(tokens[earlier], anchor) })
-        and every other in 0..tokens.size { not has_id(tokens[other], anchor) }
-    }
-}
-
-// The anchor that leads to an element, by the position of its start tag.
-pub type Anchors = Map<Size, Text>
-
-pub fn anchors_of(tokens: [Token]) -> Anchors {
-  claim every at, anchor in result { leads_to(tokens, anchor, at) }
-  claim every at: Size, anchor: Text {
-    if leads_to(tokens, anchor, at) { result.has(at) }
-  }
-
-  var anchors = Anchors(), ids = Set<Text>()
-  for at, token in tokens {
-    invariant every anchor: Text {
-      ids.has(anchor) == any earlier in 0..at { has_id(tokens[earlier], anchor) }
-    }
-
-    invariant every done, anchor in anchors { leads_to(tokens, anchor, done) }
-    invariant every done in 0..at {
-      every anchor: Text {
-        if has_id(tokens[done], anchor) and leads_to(tokens, anchor, done) { anchors.has(done) }
-      }
-    }
-
-    :start(tag) = token else continue
-    if tag.get("id") is some(id) and ids.add(id) and not id.is_empty() { anchors[at] = id }
-  }
-
-  var names = Set<Text>()
-  for at, token in tokens {
-    invariant every anchor: Text {
-      names.has(anchor) == any earlier in 0..at { has_name(tokens[earlier], anchor) }
-    }
-
-    invariant every done, anchor in anchors { leads_to(tokens, anchor, done) }
-    invariant every done: Size, anchor: Text {
-      if leads_to(tokens, anchor, done) and (done < at or has_id(tokens[done], anchor)) {
-        anchors.has(done)
-      }
-    }
-
-    :start(tag) = token else continue
-    if tag.name == "a" and not tag.foreign and tag.get("name") is some(name) and names.add(name) {
-      if not name.is_empty() and not ids.has(name) and not anchors.has(at) { anchors[at] = name }
-    }
-  }
-
-  anchors
-}
 
 // The element at `at` is the heading that starts at `start`, or is inside it, or is before it with
 // no text between.
@@ -217,8 +149,6 @@ fn heading_text(content: [Token], start: Size) -> Text {
   tidy(text_in(content[start..heading_end(content, start)]))
 }
 
-pub fn starts_heading(token: Token) -> Bool { token is :start(tag) and is_heading(tag.name) }
-
 fn is_heading_tag(token: Token) -> Bool {
   starts_heading(token) or (token is :end(name) and is_heading(name))
 }
@@ -240,12 +170,6 @@ fn text_in(tokens: [Token]) -> Text {
 }
 
 fn parts_words(name: Str) -> Bool { appearance.separates_words(name) or is_embedded(name) }
-
-// These show something other than the page's text, so the letters on either side aren't one word.
-pub fn is_embedded(name: Str) -> Bool {
-  name is "img" | "svg" | "math" | "video" | "audio" | "iframe" | "embed" | "object"
-    or name is "input" | "meter" | "progress"
-}
 
 // Leaves one space between words, and none at the ends.
 pub fn tidy(text: Str) -> Text { unicode.words(text).join(" ") }
