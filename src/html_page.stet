@@ -4,7 +4,7 @@ import ./html_anchors { leads_to, visible_anchors }
 import ./html_content { indexed, page_markup }
 import ./html_elements { element_size }
 import ./html_nesting { Markup, starts_heading }
-import ./html_sections { is_section_at, sections_of, tidy }
+import ./html_sections { Content, is_section_at, sections_of, tidy }
 import ./page { Page, Section }
 
 spec fn has_own_anchor(section: Section, markup: Markup) -> Bool {
@@ -32,7 +32,7 @@ pub fn read_page(source: Str) -> Page {
   // A link leads to its element whether or not that's indexed, so anchors are found first.
   Markup { tokens, parents } = page_markup(source)
   (title, anchors) = (title_of(tokens), visible_anchors(tokens))
-  Page { title, sections: sections_of(indexed(tokens), parents, anchors) }
+  Page { title, sections: sections_of(Content { tokens: indexed(tokens), parents, anchors }) }
 }
 
 fn title_of(tokens: [Token]) -> Text {
