@@ -67,10 +67,41 @@ pub fn publish(job: SignedIn<Text>, number: Size, uploaded: Site) -> Frozen<Buil
     last Live.switch_to(served) returned _ and identical(served, result)
   }
 
-  publish_saving(uploaded, () => save_in_order(job, number, uploaded))
+  build_save_and_switch(uploaded, () => save_unless_superseded(job, number, uploaded))
 }
 
-fn save_in_order(job: SignedIn<Text>, number: Size, uploaded: Site) {
+// An upload's steps, in their order. `save` is passed in so that live.tests can race uploads
+// without a server or a disk, in far more orders than it could with them.
+fn build_save_and_switch(uploaded: Site, save: fn() fails error.Error) -> Frozen<Build> {
+  one_upload_at_a_time(() => {
+    last = Live.current()
+    next = if last.id == uploaded.id { last } else { build_within(uploaded, max_build_bytes) }
+
+    // A job that hangs up now mustn't leave its pages saved but not served.
+    tasks.uncanceled(5m, () => between_switches(() => {
+      save()
+      _ = Live.switch_to(next)
+    }))
+
+    next
+  })
+}
+
+fn build_within(uploaded: Site, max_bytes: Size) -> Frozen<Build> {
+  claim if succeeds { result.id == uploaded.id and result.site == uploaded }
+
+  built = tasks.isolated(tasks.Limits { memory: max_bytes }, () => {
+    cores.compute(() => Frozen.of(Build(uploaded)))
+  }) catch stop {
+    if stop.reason is not :memory { fail error.other("the build was stopped: {stop}") }
+    if stop.out_of_shared_memory { fail error.new(507, "the server is short of memory") }
+    fail error.new(413, "the index takes too much memory", code: "index_too_large")
+  }
+
+  built else fail error.unavailable("the build was canceled")
+}
+
+fn save_unless_superseded(job: SignedIn<Text>, number: Size, uploaded: Site) {
   superseded = Order.is_superseded(number)
   database.change(job, (state, _) => {
     // This is inside the change so that a key that has ended still gets its 401.
@@ -88,42 +119,16 @@ fn save_in_order(job: SignedIn<Text>, number: Size, uploaded: Site) {
   Order.note_saved(number)
 }
 
-fn publish_saving(uploaded: Site, save: fn() fails error.Error) -> Frozen<Build> {
-  // Uploads take turns. Otherwise one could be saved last while another is served, and each would
-  // need its own memory.
-  published = slots.run_when_free("publish", () => 1, forever, () => {
-    last = Live.current()
-    next = if last.id == uploaded.id { last } else { build_within(uploaded, max_build_bytes) }
-
-    // A job that hangs up now mustn't leave its pages saved but not served.
-    tasks.uncanceled(5m, () => between_switches(() => {
-      save()
-      _ = Live.switch_to(next)
-    }))
-
-    next
-  })
-
-  published else fail error.unavailable("the upload was canceled")
+// An upload holds this slot for all of its steps. Otherwise one could be saved last while another
+// is served, and each would need its own memory.
+fn one_upload_at_a_time(steps: fn() -> Frozen<Build> fails error.Error) -> Frozen<Build> {
+  slots.run_when_free("publish", () => 1, forever, steps)
+    else fail error.unavailable("the upload was canceled")
 }
 
-// Runs `step` at a time when no upload is between being saved and being served. That may wait for
-// a save, but never for a build.
+// Runs `step` at a time when no upload is between being saved and being served. This is a second
+// slot so that an admin's removal, which may wait here for a save, never waits for a build.
 pub fn between_switches<T: Owned>(step: fn() -> T fails error.Error) -> T {
   slots.run_when_free("switch", () => 1, forever, step)
     else fail error.unavailable("the request was canceled")
-}
-
-fn build_within(uploaded: Site, max_bytes: Size) -> Frozen<Build> {
-  claim if succeeds { result.id == uploaded.id and result.site == uploaded }
-
-  built = tasks.isolated(tasks.Limits { memory: max_bytes }, () => {
-    cores.compute(() => Frozen.of(Build(uploaded)))
-  }) catch stop {
-    if stop.reason is not :memory { fail error.other("the build was stopped: {stop}") }
-    if stop.out_of_shared_memory { fail error.new(507, "the server is short of memory") }
-    fail error.new(413, "the index takes too much memory", code: "index_too_large")
-  }
-
-  built else fail error.unavailable("the build was canceled")
 }

@@ -34,7 +34,7 @@ test "however uploads race, a reader gets the saved sites in their order, and en
       () => tasks.all(
         () => tasks.map(["/first", "/second", "/third"], name => {
           uploaded = edition(name)
-          published = publish_saving(uploaded, () => {
+          published = build_save_and_switch(uploaded, () => {
             _ = tasks.sleep(1ms)
             Saved.add(uploaded.id)
             _ = tasks.sleep(1ms)
@@ -65,7 +65,7 @@ test "between switches, the site that was saved last is the one that's served"
   Saved.add(first.id)
   with Live = LiveBuild { build: Frozen.of(Build(first)) } {
     _ = tasks.all(
-      () => publish_saving(second, () => {
+      () => build_save_and_switch(second, () => {
         Saved.add(second.id)
         _ = tasks.sleep(2s)
       }),

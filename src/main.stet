@@ -34,7 +34,8 @@ claim never uses saved_state.Database.change except [
 
 claim never uses saved_state.Database.write except [accounts.add_routes]
 
-// Both happen in one slot. That there is only one slot is left to the tests of races.
+// An upload saves its pages and switches builds without leaving a slot in between. live.stet has
+// two slots, and that each lets in one task at a time is left to the tests of races.
 claim before Live.switch_to(_) inside slots.run_when_free { saved_state.Database.change returned _ }
 
 // No route compresses anything, except by making a build.
