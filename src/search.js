@@ -6,11 +6,13 @@ const maxRounds = 3;
 const maxAgeMs = 60_000;
 const maxKept = 20;
 
-// Each key's latest fetch is in one of these at most. Searches share the shards, so they never change
-// one, or give a caller its objects.
+// These hold each key's latest `shardFetch`, which startFetch describes. It's in one of them at most.
+// Searches share the shards, so they never change one, or give a caller its objects.
 const underWay = new Map();
 const kept = new Map();
-let needCount = 0;
+
+// This ticks each time that a search needs a shard, so that no two needs have the same time.
+let needClock = 0;
 
 // Gives the places that all of the text's words find in one build, best first, each as
 // {path, title, anchor, heading, score}. Titles and headings are plain text.
@@ -65,48 +67,64 @@ async function fetchOneBuild(keys) {
 
 function shardFor(key, isRetry) {
   if (isRetry) kept.delete(key);  // Ids don't say which of two builds is the newer.
-  const latest = underWay.get(key) ?? kept.get(key);
-  const used = latest && isFresh(latest) ? latest : startFetch(key);
-  used.lastNeed = ++needCount;
-  return used.shard;
+  let shardFetch = underWay.get(key) ?? kept.get(key);
+  if (!shardFetch || !isFresh(shardFetch)) shardFetch = startFetch(key);
+  shardFetch.lastNeededAt = ++needClock;
+  return shardFetch.promise;
 }
 
+// Returns a new shardFetch, which is the record of one fetch. It's under way until its shard arrives,
+// and is then kept.
 function startFetch(key) {
-  const started = { date: Date.now(), timer: performance.now() };
+  const shardFetch = {
+    key,
+    // When it began, by both of the clocks that isFresh reads.
+    startDate: Date.now(),
+    startTimer: performance.now(),
+    // When a search last needed it, by needClock. No other field changes.
+    lastNeededAt: needClock,
+    // Gives the shard, or the failure, to every search that shares this fetch.
+    promise: fetchShard(key).then(
+      (shard) => {
+        if (endFetch(shardFetch)) keep(shardFetch);
+        return shard;
+      },
+      (error) => {
+        endFetch(shardFetch);
+        throw error;
+      },
+    ),
+  };
+
   kept.delete(key);
-  underWay.set(key, started);
-  started.shard = fetchShard(key).then(
-    (shard) => {
-      if (endFetch(key, started)) keep(key, started);
-      return shard;
-    },
-    (error) => {
-      endFetch(key, started);
-      throw error;
-    },
-  );
-  return started;
+  underWay.set(key, shardFetch);
+  return shardFetch;
 }
 
 // Returns false if this fetch grew too old, and a newer one took its place.
-function endFetch(key, started) {
-  return underWay.get(key) === started && underWay.delete(key);
+function endFetch(shardFetch) {
+  return underWay.get(shardFetch.key) === shardFetch && underWay.delete(shardFetch.key);
+}
+
+function keep(shardFetch) {
+  kept.set(shardFetch.key, shardFetch);
+  trimKept();
 }
 
 // Shards that are too old go first, so that they take no other's room.
-function keep(newKey, arrived) {
-  kept.set(newKey, arrived);
-  for (const [key, fetched] of kept) {
-    if (!isFresh(fetched)) kept.delete(key);
+function trimKept() {
+  for (const shardFetch of kept.values()) {
+    if (!isFresh(shardFetch)) kept.delete(shardFetch.key);
   }
 
-  const latestNeededFirst = [...kept.keys()].sort((a, b) => kept.get(b).lastNeed - kept.get(a).lastNeed);
-  for (const key of latestNeededFirst.slice(maxKept)) kept.delete(key);
+  const lastNeededFirst = [...kept.values()].sort((a, b) => b.lastNeededAt - a.lastNeededAt);
+  for (const shardFetch of lastNeededFirst.slice(maxKept)) kept.delete(shardFetch.key);
 }
 
 // Neither clock is enough. The timer may stop while a computer sleeps, and the date may be set back.
-function isFresh({ date, timer }) {
-  return [Date.now() - date, performance.now() - timer].every((age) => age >= 0 && age < maxAgeMs);
+function isFresh(shardFetch) {
+  const ages = [Date.now() - shardFetch.startDate, performance.now() - shardFetch.startTimer];
+  return ages.every((age) => age >= 0 && age < maxAgeMs);
 }
 
 async function fetchShard(key) {
