@@ -3,27 +3,23 @@
 
 This takes minutes, so the gate doesn't run it. Run it after `stet build`.
 """
-import http.client
 import itertools
-import json
-import os
 import random
 import re
 import socket
 import string
-import subprocess
+import sys
 import tempfile
-import time
 from pathlib import Path
 
-TOP = Path(__file__).resolve().parent.parent
-LOGIN = {"name": "ann", "password": "a long password"}
+sys.path.append(str(Path(__file__).resolve().parent.parent / "test"))
+from built_server import ADMIN, README, Server
+
 WEIGHTS = list(itertools.accumulate(1 / rank for rank in range(10, 30_010)))
 
 
 def setting_for(site):
-    readme = (TOP / "README.md").read_text(encoding="utf-8")
-    return re.search(f"For {site}, set `STET_MEMORY=(.+?)`", readme)[1]
+    return re.search(f"For {site}, set `STET_MEMORY=(.+?)`", README)[1]
 
 
 def draw_vocabulary(rng, shortest, longest):
@@ -55,64 +51,33 @@ def draw_names(rng):
     return [f'<title>{names(1)}</title><h2 id="s">{names(1)}</h2><p>{names(34)}</p>' for _ in range(100_000)]
 
 
-class Server:
-    def __init__(self, setting, data):
-        self.setting, self.data = setting, data
+def free_port():
+    with socket.socket() as probe:
+        probe.bind(("127.0.0.1", 0))
+        return probe.getsockname()[1]
 
-    def start(self):
-        with socket.socket() as probe:
-            probe.bind(("127.0.0.1", 0))
-            self.port = probe.getsockname()[1]
-        env = dict(os.environ, PORT=str(self.port), DATA=self.data, STET_MEMORY=self.setting)
-        env.update(ADMIN_NAME=LOGIN["name"], ADMIN_PASSWORD=LOGIN["password"])
-        self.process = subprocess.Popen([os.environ.get("PROGRAM", TOP / "tmp/main")], env=env, stdout=subprocess.PIPE)
-        assert self.process.stdout.readline().startswith(b"ready"), "the server didn't start"
 
-    def kill(self):
-        self.process.kill()
-        self.process.wait()
-
-    def call(self, method, path, body, token=None, content_type="application/json"):
-        headers = {"content-type": content_type}
-        if token:
-            headers["authorization"] = "Bearer " + token
-        connection = http.client.HTTPConnection("127.0.0.1", self.port, timeout=300)
-        connection.request(method, path, body, headers)
-        reply = connection.getresponse()
-        content = reply.read()
-        connection.close()
-        assert reply.status in (200, 201), (self.setting, reply.status, content)
-        return json.loads(content)
-
-    def upload(self, pages, key):
-        start = '--B\r\nContent-Disposition: form-data; name="/{}.html"; filename="page"\r\n\r\n'
-        body = "".join(f"{start.format(number)}{html}\r\n" for number, html in enumerate(pages)) + "--B--\r\n"
-        began = time.monotonic()
-        summary = self.call("PUT", "/pages", body.encode(), key, "multipart/form-data; boundary=B")
-        print(f"{self.setting}: {time.monotonic() - began:.0f} s: {summary}", flush=True)
-        assert summary["pages"] == len(pages)
+def by_path(pages):
+    return {f"/{number}.html": html for number, html in enumerate(pages)}
 
 
 def keep_replacing(site, draw):
-    rng = random.Random(1)
+    rng, memory = random.Random(1), setting_for(site)
+    print(f"{site}, with {memory}:", flush=True)
     with tempfile.TemporaryDirectory() as data:
-        server = Server(setting_for(site), data)
-        try:
-            server.start()
-            token = server.call("POST", "/login", json.dumps(LOGIN))["token"]
-            key = server.call("POST", "/keys", json.dumps({"label": "CI", "password": LOGIN["password"]}), token)["key"]
+        settings = dict(ADMIN, PORT=str(free_port()), DATA=data, STET_MEMORY=memory)
+        with Server(settings, timeout=300) as server:
+            key = server.make_key()
             pages = draw(rng)
             for removed in range(3):
-                server.upload(pages[: len(pages) - removed], key)
+                server.upload(by_path(pages[: len(pages) - removed]), key)
 
             # Changing every page takes more memory, and so does an upload just after a start.
             for restarts in [False, False, True, False, True]:
                 if restarts:
                     server.kill()
                     server.start()
-                server.upload(draw(rng), key)
-        finally:
-            server.kill()
+                server.upload(by_path(draw(rng)), key)
 
 
 keep_replacing("10,000 pages of 1,000 words", draw_prose)

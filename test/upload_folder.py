@@ -12,29 +12,17 @@ import tempfile
 import textwrap
 from pathlib import Path
 from urllib.parse import unquote, urlsplit
-from urllib.request import ProxyHandler, Request, build_opener
 
-README = Path(__file__).resolve().parent.parent / "README.md"
-ADDRESS = "127.0.0.1:" + os.environ["PORT"]
-LOGIN = {"name": "ann", "password": "a long password"}
+from built_server import ADMIN, README, Server
 
 # Root can read any file, unless it gives up that power.
 SHELL = ["setpriv", "--bounding-set=-dac_override,-dac_read_search", "bash"] if os.geteuid() == 0 else ["bash"]
 
 
-def call(path, body=None, token=None):
-    headers = {"content-type": "application/json"}
-    if token:
-        headers["authorization"] = "Bearer " + token
-    request = Request(f"http://{ADDRESS}{path}", body and json.dumps(body).encode(), headers)
-    with build_opener(ProxyHandler({})).open(request, timeout=60) as reply:
-        return json.load(reply)
-
-
-def readme_command():
-    paragraphs = README.read_text(encoding="utf-8").split("\n\n")
+def readme_command(address):
+    paragraphs = README.split("\n\n")
     at = paragraphs.index("To upload every page below the current folder, in bash:")
-    return textwrap.dedent(paragraphs[at + 1]).replace("127.0.0.1:8080", ADDRESS)
+    return textwrap.dedent(paragraphs[at + 1]).replace("127.0.0.1:8080", address)
 
 
 def make_site(names, links=()):
@@ -49,45 +37,46 @@ def make_site(names, links=()):
     return site
 
 
-def run_command(site, key):
+def run_command(site, server, key):
     env = dict(os.environ, KEY=key, no_proxy="*")
-    return subprocess.run([*SHELL, "-c", readme_command()], cwd=site, env=env, capture_output=True, timeout=120)
+    command = [*SHELL, "-c", readme_command(server.address)]
+    return subprocess.run(command, cwd=site, env=env, capture_output=True, timeout=120)
 
 
-def upload_site(site, key):
+def upload_site(site, server, key):
     """Returns each path that a search then finds, with the position of its file."""
-    done = run_command(site, key)
+    done = run_command(site, server, key)
     assert done.returncode == 0, (done.stdout, done.stderr[:300])
 
-    shard = call("/shards/alp")
+    shard = server.shard_for("alpha")
     found = [shard["pages"][shard["places"][place]["page"]] for place in shard["terms"]["alpha"]]
     assert json.loads(done.stdout)["pages"] == len(found), done.stdout
     return {page["path"]: int(page["title"]) for page in found}
 
 
-def expect_failure(site, key):
-    before = call("/build")
-    done = run_command(site, key)
-    assert done.returncode != 0 and call("/build") == before, (done.stdout, done.stderr[:300])
+def expect_failure(site, server, key):
+    before = server.call("GET", "/build")
+    done = run_command(site, server, key)
+    assert done.returncode != 0 and server.call("GET", "/build") == before, (done.stdout, done.stderr[:300])
 
 
-def upload(names, key):
+def upload(names, server, key):
     """Uploads a folder of these files, and returns the path that a search gives for each."""
-    found = upload_site(make_site(names), key)
+    found = upload_site(make_site(names), server, key)
     assert len(found) == len(names), (len(found), len(names))
     return {names[number]: path for path, number in found.items()}
 
 
-def check_examples(key):
+def check_examples(server, key):
     names = ["guide/setup.html", "c#.html", "what?.html", "100%.html", "a,b.html", "a=b.html", 'a b;"c".html']
-    paths = upload(names, key)
+    paths = upload(names, server, key)
     assert [paths[name] for name in names[:4]] == ["/guide/setup.html", "/c%23.html", "/what%3F.html", "/100%25.html"]
     assert [unquote(paths[name]) for name in names] == ["/" + name for name in names], paths
 
 
-def check_dots_and_links(key):
+def check_dots_and_links(server, key):
     names = ["index.html", ".NET/intro.html", "Widget/.ctor.html", "old.html/c.html", "../v2/a.html", "../v2/sub/b.html"]
-    found = upload_site(make_site(names, [("Widget/up", ".."), ("latest", "../v2")]), key)
+    found = upload_site(make_site(names, [("Widget/up", ".."), ("latest", "../v2")]), server, key)
     assert list(found) == [
         "/.NET/intro.html",
         "/Widget/.ctor.html",
@@ -98,12 +87,12 @@ def check_dots_and_links(key):
     ], found
 
 
-def check_missing_pages(key):
-    expect_failure(make_site([]), key)
-    expect_failure(make_site(["index.html"], [("lost.html", "nothing")]), key)
+def check_missing_pages(server, key):
+    expect_failure(make_site([]), server, key)
+    expect_failure(make_site(["index.html"], [("lost.html", "nothing")]), server, key)
 
 
-def check_any_names(key):
+def check_any_names(server, key):
     """Tries each pair of signs at the start, middle and end of a name, and in a folder's."""
     special = '%?#,;=" '
     # No path may have a backslash. The longer ones mean something to curl, or in a form.
@@ -111,7 +100,7 @@ def check_any_names(key):
     pairs = [first + second for first, second in itertools.product(signs, repeat=2)]
     names = [name for it in pairs for name in [f"{it}a.html", f"a{it}b{it}.html", f"{it}d{it}/a.html"]]
 
-    paths = upload(names, key)
+    paths = upload(names, server, key)
     for name in names:
         link = urlsplit(paths[name] + "#anchor")
         assert (unquote(link.path), link.query, link.fragment) == ("/" + name, "", "anchor"), (name, paths[name])
@@ -150,7 +139,7 @@ def add_obstacle(rng, folder, locked):
 
 
 def paths_below(entries, prefix, around):
-    """Lists the paths that the ticket asks for, and None for each obstacle."""
+    """Lists the path of each page below a folder, and None for each obstacle. A link to one `around` it is skipped."""
     if any(entries is outer for outer in around):
         return []
     paths = []
@@ -164,7 +153,7 @@ def paths_below(entries, prefix, around):
     return paths
 
 
-def check_any_folders(key):
+def check_any_folders(server, key):
     """Draws a site and a folder beside it, with links between them, and sometimes an obstacle in either."""
     for seed in range(150):
         rng, top, folders = random.Random(seed), Path(tempfile.mkdtemp(dir=".")).resolve(), []
@@ -187,9 +176,9 @@ def check_any_folders(key):
         expected = paths_below(site, "", [])
         try:
             if not expected or None in expected:
-                expect_failure(top / "site", key)
+                expect_failure(top / "site", server, key)
             else:
-                found = upload_site(top / "site", key)
+                found = upload_site(top / "site", server, key)
                 assert sorted(found) == sorted(expected), (found, expected)
         except AssertionError as problem:
             raise AssertionError(f"seed {seed}: {problem}") from None
@@ -202,19 +191,13 @@ def main():
         Path(os.environ["SKIP_FILE"]).write_text("README.md's command needs bash and curl, and as root this needs setpriv")
         sys.exit(0)
 
-    env = dict(os.environ, ADMIN_NAME=LOGIN["name"], ADMIN_PASSWORD=LOGIN["password"])
-    server = subprocess.Popen([os.environ["PROGRAM"]], env=env, stdout=subprocess.PIPE)
-    try:
-        assert server.stdout.readline().startswith(b"ready"), "the server didn't start"
-        token = call("/login", LOGIN)["token"]
-        key = call("/keys", {"label": "CI", "password": LOGIN["password"]}, token)["key"]
-        check_any_folders(key)
-        check_any_names(key)
-        check_examples(key)
-        check_dots_and_links(key)
-        check_missing_pages(key)
-    finally:
-        server.kill()
+    with Server(ADMIN) as server:
+        key = server.make_key()
+        check_any_folders(server, key)
+        check_any_names(server, key)
+        check_examples(server, key)
+        check_dots_and_links(server, key)
+        check_missing_pages(server, key)
 
 
 main()
