@@ -87,6 +87,12 @@ def check_dots_and_links(server, key):
     ], found
 
 
+def check_links_above_and_to_nothing(server, key):
+    site = make_site(["index.html", "../other.html"], [("top", ".."), ("latest", "nothing")])
+    found = upload_site(site, server, key)
+    assert list(found) == ["/index.html", "/top/other.html"], found
+
+
 def check_missing_pages(server, key):
     expect_failure(make_site([]), server, key)
     expect_failure(make_site(["index.html"], [("lost.html", "nothing")]), server, key)
@@ -197,6 +203,7 @@ def main():
         check_any_names(server, key)
         check_examples(server, key)
         check_dots_and_links(server, key)
+        check_links_above_and_to_nothing(server, key)
         check_missing_pages(server, key)
 
 
